@@ -1,0 +1,79 @@
+// What the desk knows about a voyage, and what its menus ask for on each day.
+import time
+import ./amounts { Amount, Measure }
+import ./locker { Day, Lot }
+
+// The limit keeps a whole voyage's sums inside an i128.
+pub type Headcount = Int where 0 <= it <= 100_000, "must be 0 to 100000"
+pub type DayCount = Int where it >= 1, "must be at least 1"
+pub type PositiveAmount = Amount where it > 0
+
+// Meals are planned from `departure` through `last_day`. The days after `arrival` are the reserve.
+pub data Schedule { departure: time.DayNumber, arrival: time.DayNumber, last_day: time.DayNumber }
+  where departure <= arrival <= last_day
+
+// The count holds from its day until the next one's.
+pub data CrewCount { since: Day, crew: Headcount }
+
+// How an item is sold. `pack` is in the supplier's words, as in "case, 24 x 400 g".
+pub data Offer { supplier: Text, pack: Text, size: PositiveAmount, use_by: Day }
+
+pub data Item { name: Text, measure: Measure, stock: List<Lot> = [], offer: Offer? = none }
+
+// What one person gets of the item at this position in `Voyage.items`.
+pub data Portion { item: Size, amount: PositiveAmount }
+
+// The substitutes are in order of preference.
+pub data Ingredient { cycle_day: DayCount, wanted: Portion, substitutes: List<Portion> = [] }
+
+// `day_one` is any date on which the cycle is at its first day.
+pub data Menu { name: Text, cycle_days: DayCount, day_one: Day, ingredients: List<Ingredient> = [] }
+
+pub data Voyage { schedule: Schedule, crew: List<CrewCount>, menus: List<Menu>, items: List<Item> }
+
+// One ingredient of one menu, for everyone aboard on one day.
+pub data Need { day: Day, menu: Size, servings: Headcount, ingredient: Ingredient }
+
+// Returns the latest count on or before `day`.
+pub fn listed_crew(counts: [CrewCount], day: Day) -> Headcount? {
+  claim (result is none) == counts.all(count => count.since > day)
+  claim if result is some(crew) {
+    any count in counts {
+      count.crew == crew
+        and count.since <= day
+        and every other in counts { other.since <= count.since or other.since > day }
+    }
+  }
+
+  latest = try counts.filter(count => count.since <= day).max_by(count => count.since)
+  latest.crew
+}
+
+// Nobody can sign off a ship that is late, so from the day of arrival on, there are at least as
+// many to feed as on the day before.
+pub fn Voyage.crew_on(self, day: Day) -> Headcount {
+  last_day_at_sea = max(@schedule.departure, @schedule.arrival - 1)
+  max(@listed_on(day), @listed_on(min(day, last_day_at_sea)))
+}
+
+fn Voyage.listed_on(self, day: Day) -> Headcount {
+  listed_crew(@crew, day) else panic("the crew list begins by the day of departure")
+}
+
+// The cycle runs both ways from `day_one`.
+pub fn Menu.cycle_day_on(self, day: Day) -> DayCount { (day - @day_one).floor_mod(@cycle_days) + 1 }
+
+pub fn Voyage.needs_on(self, day: Day) -> List<Need> {
+  servings = @crew_on(day)
+  var needs = List<Need>()
+  for position, menu in @menus {
+    cycle_day = menu.cycle_day_on(day)
+    for ingredient in menu.ingredients {
+      if ingredient.cycle_day == cycle_day {
+        needs.push(Need { day, menu: position, servings, ingredient })
+      }
+    }
+  }
+
+  needs
+}
