@@ -1,0 +1,115 @@
+// Serves one day's menus from the lockers, turning to substitutes for what is gone or expired.
+import ./locker { Locker }
+import ./voyage { Headcount, Need, Portion }
+
+pub data Helping { portion: Portion, servings: Headcount }
+
+// How a need was met. `missing` counts those who got nothing.
+pub type Meal {
+  pub readonly need: Need,
+  pub readonly helpings: List<Helping>,
+  pub readonly missing: Headcount,
+}
+  // Everyone is served once or is counted as missing.
+  claim @helpings.sum(helping => helping.servings) + @missing == @need.servings
+  // Nothing is served but the menu's item and its listed substitutes, in their full portions.
+  claim every helping in @helpings { is_listed(@need, helping.portion) }
+
+spec fn is_listed(need: Need, portion: Portion) -> Bool {
+  portion == need.ingredient.wanted or need.ingredient.substitutes.has(portion)
+}
+
+// How much of an item went into a meal.
+pub spec fn eaten(meal: Meal, item: Int) -> Int {
+  meal.helpings.sum(helping => {
+    if helping.portion.item == item { helping.servings * helping.portion.amount } else { 0 }
+  })
+}
+
+// From `before` to `after`, no locker received anything, and each gave out `given` more.
+pub spec fn gave_out(before: [Locker], after: [Locker], given: fn(Int) -> Int) -> Bool {
+  after.size == before.size and every item in 0..after.size {
+    after[item].received == before[item].received
+      and drawn(after[item]) == drawn(before[item]) + given(item)
+  }
+}
+
+pub spec fn drawn(locker: Locker) -> Int { locker.draws.sum(draw => draw.amount) }
+
+// There isn't one serving of this portion in date.
+spec fn is_out(lockers: [Locker], day: Int, portion: Portion) -> Bool {
+  portion.item < lockers.size and in_date(lockers[portion.item], day) < portion.amount
+}
+
+spec fn in_date(locker: Locker, day: Int) -> Int {
+  locker.lots.sum(lot => if day <= lot.use_by { lot.amount } else { 0 })
+}
+
+spec fn none_refilled(before: [Locker], after: [Locker], day: Int) -> Bool {
+  after.size == before.size
+    and every item in 0..after.size { in_date(after[item], day) <= in_date(before[item], day) }
+}
+
+// Everyone got the menu's own item, or else it ran out.
+spec fn own_item_came_first(meal: Meal, lockers: [Locker]) -> Bool {
+  wanted = meal.need.ingredient.wanted
+  is_out(lockers, meal.need.day, wanted)
+    or (meal.missing == 0 and every helping in meal.helpings { helping.portion == wanted })
+}
+
+// Everyone was served, or else every substitute ran out.
+spec fn substitutes_were_tried(meal: Meal, lockers: [Locker]) -> Bool {
+  meal.missing == 0
+    or every portion in meal.need.ingredient.substitutes { is_out(lockers, meal.need.day, portion) }
+}
+
+// Serves this portion to as many of those who are still waiting as there is food for.
+fn Meal.serve(edit self, edit lockers: [Locker], portion: Portion) {
+  proved require is_listed(@need, portion)
+  claim @need == old @need
+  claim gave_out(old lockers, lockers, item => eaten(self, item) - eaten(old self, item))
+
+  // Nobody is left waiting while there's a serving in date.
+  claim @missing == 0 or is_out(lockers, @need.day, portion)
+  claim none_refilled(old lockers, lockers, @need.day)
+  claim @missing <= old @missing and if old @missing == 0 { @helpings == old @helpings }
+  claim every helping in @helpings { helping.portion == portion or (old @helpings).has(helping) }
+
+  edit locker = lockers[portion.item]
+  servings = Headcount(min(i128(@missing), locker.good_on(@need.day) / portion.amount))
+  if servings == 0 { return }
+
+  locker.draw(@need.day, portion.amount * servings)
+  @helpings.push(Helping { portion, servings })
+  @missing -= servings
+}
+
+fn Meal.serve_substitutes(edit self, edit lockers: [Locker]) {
+  claim @need == old @need
+  claim gave_out(old lockers, lockers, item => eaten(self, item) - eaten(old self, item))
+  claim none_refilled(old lockers, lockers, @need.day) and substitutes_were_tried(self, lockers)
+  claim if old @missing == 0 { @missing == 0 and @helpings == old @helpings }
+
+  for substitute in copy @need.ingredient.substitutes { @serve(edit lockers, substitute) }
+}
+
+// Every need gets its own item before any gets a substitute, so that standing in for one dish
+// doesn't take an item from another that asks for it on the same day.
+pub fn serve_day(edit lockers: [Locker], needs: [Need]) -> List<Meal> {
+  proved require every need in needs { need.day == needs[0].day }
+  claim result.size == needs.size and every at, meal in result { meal.need == needs[at] }
+  claim gave_out(old lockers, lockers, item => result.sum(meal => eaten(meal, item)))
+  claim every meal in result { own_item_came_first(meal, lockers) }
+  claim every meal in result { substitutes_were_tried(meal, lockers) }
+
+  var meals = List<Meal>()
+  for need in needs {
+    var meal = Meal { need, helpings: [], missing: need.servings }
+    meal.serve(edit lockers, need.ingredient.wanted)
+    meals.push(meal)
+  }
+
+  for at in 0..meals.size { meals[at].serve_substitutes(edit lockers) }
+
+  meals
+}
