@@ -64,6 +64,8 @@ fn Voyage.listed_on(self, day: Day) -> Headcount {
 pub fn Menu.cycle_day_on(self, day: Day) -> DayCount { (day - @day_one).floor_mod(@cycle_days) + 1 }
 
 pub fn Voyage.needs_on(self, day: Day) -> List<Need> {
+  claim every need in result { need.day == day and need.servings == @crew_on(day) }
+
   servings = @crew_on(day)
   var needs = List<Need>()
   for position, menu in @menus {

@@ -1,0 +1,86 @@
+// Walks through a voyage and its reserve days with a given order aboard.
+import ./amounts { Amount }
+import ./galley { Meal, drawn, eaten }
+import ./locker { Day, Locker, Lot }
+import ./voyage { Item, Voyage }
+
+pub type Packs = i128 where it >= 0
+
+// `days` has the meals of each day from departure on. The other lists have an entry for each item.
+// `left_on_arrival` is what's still good after the meals of the day of arrival.
+pub data Plan {
+  days: List<List<Meal>>,
+  lockers: List<Locker>,
+  accounts: List<Account>,
+  left_on_arrival: List<Amount>,
+}
+
+// Where all of an item came from, and where it went by the last day's end.
+pub data Account { stock: Amount, bought: Amount, used: Amount, spoiled: Amount, left: Amount }
+
+spec fn bought(item: Item, packs: Int) -> Int {
+  if item.offer is some(offer) { packs * offer.size } else { 0 }
+}
+
+spec fn eaten_in_all(days: [List<Meal>], item: Int) -> Int {
+  days.sum(meals => meals.sum(meal => eaten(meal, item)))
+}
+
+fn load(item: Item, packs: Packs) -> Locker {
+  claim result.received == item.stock.sum(lot => lot.amount) + bought(item, packs)
+  claim drawn(result) == 0
+
+  offer = item.offer else return Locker(item.stock)
+  Locker(item.stock + [Lot { use_by: offer.use_by, amount: packs * offer.size }])
+}
+
+// `packs` has the number to buy of each item.
+pub fn walk(voyage: Voyage, packs: [Packs]) -> Plan {
+  require packs.size == voyage.items.size
+
+  // No day is skipped, and each has a meal for every one of its needs.
+  claim result.days.size == voyage.schedule.last_day - voyage.schedule.departure + 1
+  claim every offset, meals in result.days {
+    meals.map(meal => meal.need) == voyage.needs_on(voyage.schedule.departure + offset)
+  }
+
+  // Stock plus purchases equals use plus spoilage plus leftovers, and use is what went into meals.
+  claim result.accounts.size == voyage.items.size
+  claim every account in result.accounts {
+    account.stock + account.bought == account.used + account.spoiled + account.left
+  }
+
+  claim every item, account in result.accounts {
+    account.stock == voyage.items[item].stock.sum(lot => lot.amount)
+      and account.bought == bought(voyage.items[item], packs[item])
+      and account.used == eaten_in_all(result.days, item)
+  }
+
+  var lockers = List.filled_by(packs.size, item => load(voyage.items[item], packs[item]))
+  var days = List<List<Meal>>(), left_on_arrival = List<Amount>()
+  for day in voyage.schedule.departure..voyage.schedule.last_day + 1 {
+    invariant lockers.size == packs.size
+    invariant every item in 0..lockers.size { drawn(lockers[item]) == eaten_in_all(days, item) }
+
+    days.push(galley.serve_day(edit lockers, voyage.needs_on(day)))
+    if day == voyage.schedule.arrival {
+      left_on_arrival = lockers.map(locker => locker.good_on(day))
+    }
+  }
+
+  accounts = List.filled_by(packs.size, item => {
+    account_of(voyage.items[item], packs[item], lockers[item], voyage.schedule.last_day)
+  })
+
+  Plan { days, lockers, accounts, left_on_arrival }
+}
+
+fn account_of(item: Item, packs: Packs, locker: Locker, last_day: Day) -> Account {
+  Account {
+    stock: item.stock.sum(lot => lot.amount),
+    bought: if item.offer is some(offer) { packs * offer.size } else { 0 },
+    used: locker.used(),
+    spoiled: locker.spoiled_on(last_day),
+    left: locker.good_on(last_day),
+  }
+}
