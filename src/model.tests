@@ -1,0 +1,177 @@
+// Compares the order and the walk with a slow model, on small voyages.
+//
+// The model is written from the rules, and calls none of the program's functions. It keeps each
+// unit of food apart, with its date, and throws away what has expired each morning.
+import ./locker { Lot }
+import ./order
+import ./plan { Account, Packs, Plan }
+import ./voyage { CrewCount, Ingredient, Item, Menu, Offer, Portion, Schedule, Voyage }
+
+type Few = Int where 1 <= it <= 4
+type Date = Int where 0 <= it <= 9
+type Units = Int where 0 <= it <= 30
+type ItemIndex = Int where 0 <= it <= 2
+
+data SmallItem { stock: [(Date, Units); 2], sold: (Date, Few)? }
+data SmallLine { cycle_day: Few, wanted: (ItemIndex, Few), substitutes: [(ItemIndex, Few)?; 2] }
+data SmallMenu { cycle_days: Few, day_one: Date, lines: [SmallLine; 3] }
+
+// The ship departs on day 1.
+data SmallVoyage {
+  days_at_sea: Few,
+  reserve_days: Few,
+  first_crew: Few,
+  change: (Date, Few),
+  menus: [SmallMenu; 2],
+  items: [SmallItem; 3],
+}
+
+fn portion(drawn: (ItemIndex, Few)) -> Portion { Portion { item: drawn.0, amount: drawn.1 } }
+
+fn SmallMenu.menu(self) -> Menu {
+  ingredients = @lines.map(line => Ingredient {
+    cycle_day: min(line.cycle_day, @cycle_days),
+    wanted: portion(line.wanted),
+    substitutes: line.substitutes.filter_map(drawn => drawn.map(given => portion(given))),
+  })
+
+  Menu { name: "menu", cycle_days: @cycle_days, day_one: @day_one, ingredients }
+}
+
+fn SmallItem.item(self) -> Item {
+  Item {
+    name: "item",
+    measure: :weight,
+    stock: @stock.map(((use_by, amount)) => Lot { use_by, amount }),
+    offer: @sold.map(((use_by, size)) => Offer {
+      supplier: "supplier",
+      pack: "pack",
+      size,
+      use_by,
+    }),
+  }
+}
+
+fn SmallVoyage.voyage(self) -> Voyage {
+  arrival = 1 + @days_at_sea
+  Voyage {
+    schedule: Schedule { departure: 1, arrival, last_day: arrival + @reserve_days - 1 },
+    crew: [
+      CrewCount { since: @change.0, crew: @change.1 },
+      CrewCount { since: -1, crew: @first_crew },
+    ],
+    menus: @menus.map(menu => menu.menu()),
+    items: @items.map(item => item.item()),
+  }
+}
+
+// For each day and each need, what each person got.
+type Plate = Portion?
+type Plates = List<List<List<Plate>>>
+
+const empty: Plate = none
+
+data Outcome { plates: Plates, accounts: List<Account>, left_on_arrival: List<i128> }
+
+fn outcome_of(walked: Plan) -> Outcome {
+  plates = walked.days.map(meals => meals.map(meal => {
+    served = meal.helpings.flat_map(helping => List.filled(helping.servings, some(helping.portion)))
+    served + List.filled(meal.missing, empty)
+  }))
+
+  Outcome {
+    plates,
+    accounts: walked.accounts,
+    left_on_arrival: walked.left_on_arrival.map(left => i128(left)),
+  }
+}
+
+// `dates` has the date of each unit that's aboard.
+data Shelf { dates: List<Int>, account: Account }
+
+fn shelf_of(item: Item, packs: Packs) -> Shelf {
+  var dates = List<Int>()
+  for lot in item.stock { dates.grow_by(Int(lot.amount), lot.use_by) }
+  stock = dates.size
+  if item.offer is some(offer) { dates.grow_by(Int(packs * offer.size), offer.use_by) }
+  Shelf {
+    account: Account { stock, bought: dates.size - stock, used: 0, spoiled: 0, left: 0 },
+    dates,
+  }
+}
+
+// Fills the empty plates, one at a time.
+fn fill(edit plates: [Plate], edit shelves: [Shelf], portion: Portion) {
+  edit shelf = shelves[portion.item]
+  for edit plate in plates {
+    if plate is not none or shelf.dates.size < portion.amount { continue }
+    plate = portion
+    for _ in 0..Int(portion.amount) {
+      _ = shelf.dates.remove(shelf.dates.find_min_by(date => date) else panic("there's a unit"))
+      shelf.account.used += 1
+    }
+  }
+}
+
+fn model_crew(small: SmallVoyage, day: Int) -> Int {
+  (since, changed) = small.change
+  if day < since { return small.first_crew }
+  is_change_in_port = since >= 1 + small.days_at_sea
+  if is_change_in_port { max(changed, small.first_crew) } else { changed }
+}
+
+fn model_dishes(voyage: Voyage, day: Int) -> List<Ingredient> {
+  voyage.menus.flat_map(menu => menu.ingredients.filter(ingredient => {
+    (menu.day_one + ingredient.cycle_day - 1 - day) % menu.cycle_days == 0
+  }))
+}
+
+fn model(small: SmallVoyage, packs: [Packs]) -> Outcome {
+  voyage = small.voyage()
+  var shelves = List.filled_by(3, at => shelf_of(voyage.items[at], packs[at]))
+  var outcome = Outcome { plates: [], accounts: [], left_on_arrival: [] }
+  for day in 1..=voyage.schedule.last_day {
+    for edit shelf in shelves {
+      shelf.account.spoiled += shelf.dates.count(date => date < day)
+      shelf.dates.retain(date => date >= day)
+    }
+
+    dishes = model_dishes(voyage, day)
+    var plates = List.filled(dishes.size, List.filled(model_crew(small, day), empty))
+    for at, dish in dishes { fill(edit plates[at], edit shelves, dish.wanted) }
+    for at, dish in dishes {
+      for substitute in dish.substitutes { fill(edit plates[at], edit shelves, substitute) }
+    }
+
+    outcome.plates.push(plates)
+    if day == voyage.schedule.arrival {
+      outcome.left_on_arrival = shelves.map(shelf => i128(shelf.dates.size))
+    }
+  }
+
+  outcome.accounts = shelves.map(shelf => Account { ..shelf.account, left: shelf.dates.size })
+  outcome
+}
+
+test "with any order, the walk serves and counts as the model does" (
+  small: SmallVoyage,
+  drawn: [Units; 3],
+) {
+  packs = drawn.map(count => Packs(count))
+  expect outcome_of(plan.walk(small.voyage(), packs)) == model(small, packs)
+}
+
+test "more packs would change no meal, and one pack fewer would" (small: SmallVoyage) {
+  packs = order.choose_packs(small.voyage())
+  plates = model(small, packs).plates
+
+  // Four people can't eat more than 4 units of 6 dishes on 8 days.
+  expect model(small, [768, 768, 768]).plates == plates
+  expect model(small, packs.map(count => Packs(count + 1))).plates == plates
+  for at, count in packs {
+    if count == 0 { continue }
+    var fewer = copy packs
+    fewer[at] -= 1
+    expect model(small, fewer).plates != plates
+  }
+}
