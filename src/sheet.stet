@@ -18,10 +18,11 @@ pub data Mistake { place: Place, message: Text }
 
 pub fn Place.mistake(self, message: Str) -> Mistake { Mistake { place: self, message } }
 
-pub fn Mistake.describe(self) -> Text {
-  line = @place.line else return "{@place.sheet.file_name}: {@message}"
-  "{@place.sheet.file_name}, line {line}: {@message}"
+pub fn Place.describe(self) -> Text {
+  if @line is some(line) { "{@sheet.file_name}, line {line}" } else { @sheet.file_name }
 }
+
+pub fn Mistake.describe(self) -> Text { "{@place.describe()}: {@message}" }
 
 // Headings may be in any order and any case. Other columns and empty rows are skipped.
 pub fn rows<T: csv.Csv + Owned>(sheet: Sheet, text: Str) -> List<(Place, T)> {

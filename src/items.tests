@@ -1,0 +1,68 @@
+import ./amounts { one }
+
+// Reads these rows for a ship that departs on day 10.
+fn items_from(catalog: Str = "", stock: Str = "", substitutes: Str = "") -> Items {
+  var items = Items()
+  items.read_catalog(
+    "item,supplier,pack,contents,shelf_days\n{catalog}",
+    time.Date.from_day_number(10),
+  )
+  items.read_stock("item,amount,use_by\n{stock}")
+  items.read_substitutes("item,amount,substitute,substitute_amount\n{substitutes}")
+  items
+}
+
+fn complaint(catalog: Str = "", stock: Str = "", substitutes: Str = "") -> Text {
+  _ = items_from(catalog, stock, substitutes) catch mistake { return mistake.describe() }
+  "accepted"
+}
+
+test "the catalog and the stock meet by name, whatever its case" {
+  items = items_from("Eggs,Farm,case,30 dozen,7", "EGGS,5 each,1970-01-13\n eggs ,0 doz,None")
+  expect items.list == [
+    Item {
+      name: "Eggs",
+      measure: :pieces,
+      stock: [Lot { use_by: 12, amount: 5 * one }, Lot { use_by: no_date, amount: 0 }],
+      offer: Offer { supplier: "Farm", pack: "case, 30 dozen", size: 360 * one, use_by: 16 },
+    },
+  ]
+}
+
+test "a substitute's portion is scaled, and may be in another measure" {
+  items = items_from(substitutes: "eggs,1 dozen,powder,150 g\neggs,3 each,liquid egg,1 l")
+  expect items.substitutes_for(Portion { item: 0, amount: 2 * one })
+    == [Portion { item: 1, amount: one / 40 }, Portion { item: 2, amount: 2 * one / 3 }]
+  expect items.substitutes_for(Portion { item: 1, amount: one }) == []
+}
+
+test "a substitute's portion can't vanish or pass the limit" {
+  items = items_from(substitutes: "a,0.000001 g,b,1000000 kg\nc,1000000 kg,d,0.000001 g")
+  expect items.substitutes_for(Portion { item: 0, amount: each(one, amounts.max_amount) }) fails _
+  expect items.substitutes_for(Portion { item: 2, amount: 1_000_000_000 }) fails _
+}
+
+test "mistakes in the catalog" {
+  expect complaint("Rice,A,sack,5 kg,none\nrice,B,bag,1 kg,9")
+    == "catalog.csv, line 3: rice is listed twice, so keep only the pack to order"
+  expect complaint("Rice,A,sack,0 kg,9") == "catalog.csv, line 2: contents: must be more than 0"
+  expect complaint(" ,A,sack,5 kg,9") == "catalog.csv, line 2: item: can't be blank"
+  expect complaint("Rice,A,sack,5 kg,{each("", "0", "-1", "1.5", "99999999999")}")
+    == "catalog.csv, line 2: shelf_days: must be a number of days from 1, or the word none"
+}
+
+test "mistakes in the stock" {
+  expect complaint(stock: "Rice,5 kg,{each("", "01/02/2027")}")
+    == "stock.csv, line 2: use_by: must be a date, such as 2026-01-02, or the word none"
+  expect complaint(stock: "Rice,5,none")
+    == "stock.csv, line 2: amount: the unit has to be g, kg, oz, lb, ml, l, each, dozen or can"
+  expect complaint("Peas,A,case,24 x 400 g,700", "Peas,9 cans,none")
+    == "stock.csv, line 2: Peas is given by the can here, but by weight in catalog.csv, line 2"
+}
+
+test "mistakes in the substitutes" {
+  expect complaint(substitutes: "a,1 kg,A,2 kg")
+    == "substitutes.csv, line 2: a can't replace itself"
+  expect complaint(substitutes: "a,1 kg,b,1 kg\na,1 kg,b,2 kg")
+    == "substitutes.csv, line 3: b is already a substitute for a"
+}
