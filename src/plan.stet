@@ -75,6 +75,11 @@ pub fn walk(voyage: Voyage, packs: [Packs]) -> Plan {
   Plan { days, lockers, accounts, left_on_arrival }
 }
 
+// Counts the days on which anyone goes without something.
+pub fn Plan.short_day_count(self) -> Int {
+  @days.count(meals => meals.any(meal => meal.missing > 0))
+}
+
 fn account_of(item: Item, packs: Packs, locker: Locker, last_day: Day) -> Account {
   Account {
     stock: item.stock.sum(lot => lot.amount),

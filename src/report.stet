@@ -1,0 +1,152 @@
+// Writes a plan out for the desk.
+import time
+import unicode
+import ./figures
+import ./galley { Meal }
+import ./locker { Day }
+import ./plan { Packs, Plan }
+import ./voyage { Item, Voyage }
+
+pub fn write(voyage: Voyage, packs: [Packs], walked: Plan) -> Text {
+  sections = [
+    summary(voyage, walked),
+    shortages(voyage, walked),
+    order(voyage.items, packs),
+    substitutions(voyage.items, walked),
+    balance(voyage, walked),
+  ]
+
+  sections.filter(section => not section.is_empty()).join("\n")
+}
+
+fn summary(voyage: Voyage, walked: Plan) -> Text {
+  schedule = voyage.schedule
+  reserve = (schedule.last_day - schedule.arrival).with_noun("reserve day", "reserve days")
+  var text = "Departs {date(schedule.departure)}, due {date(schedule.arrival)}, with {reserve}.\n"
+
+  crews = List.filled_by(walked.days.size, offset => voyage.crew_on(schedule.departure + offset))
+  fewest = crews.min() else panic("a voyage has a day")
+  most = crews.max() else panic("a voyage has a day")
+  crew = if fewest == most { "{most}" } else { "{fewest} to {most}" }
+  text.add("Meals for a crew of {crew}, over {crews.size.with_noun("day", "days")}.\n")
+
+  for offset, meals in walked.days {
+    if meals.is_empty() {
+      text.add("No menu lists anything for {date(schedule.departure + offset)}.\n")
+    }
+  }
+
+  short = walked.short_day_count()
+  if short == 0 { return text + "Every day's menus are supplied.\n" }
+  text + "{short.with_noun("day", "days")} cannot be supplied.\n"
+}
+
+fn shortages(voyage: Voyage, walked: Plan) -> Text {
+  rows = walked.days.flat_map(meals => {
+    meals.filter(meal => meal.missing > 0).map(meal => shortage(voyage, meal))
+  })
+
+  headings = ["Date", "Menu", "Item", "Servings", "Short by", "Unit", "Why it isn't ordered"]
+  section("CANNOT BE SUPPLIED", headings, rows, numbers: [3, 4])
+}
+
+fn shortage(voyage: Voyage, meal: Meal) -> List<Text> {
+  day = meal.need.day
+  wanted = meal.need.ingredient.wanted
+  item = voyage.items[wanted.item]
+  [
+    if day > voyage.schedule.arrival { "{date(day)} (reserve)" } else { "{date(day)}" },
+    voyage.menus[meal.need.menu].name,
+    item.name,
+    "{meal.missing} of {meal.need.servings}",
+    figures.text(figures.rounded_up(wanted.amount * meal.missing)),
+    item.measure.unit,
+    if item.offer is none { "not in the catalog" } else { "past its shelf life" },
+  ]
+}
+
+fn order(items: [Item], packs: [Packs]) -> Text {
+  var rows = List<List<Text>>()
+  for at, item in items {
+    if item.offer is some(offer) and packs[at] > 0 {
+      rows.push([offer.supplier, item.name, "{packs[at]}", offer.pack])
+    }
+  }
+
+  if rows.is_empty() { return "ORDER\nNothing to order.\n" }
+  section("ORDER", ["Supplier", "Item", "Packs", "Pack"], by_names(rows), numbers: [2])
+}
+
+data Spell { first: Day, last: Day, servings: Int }
+
+// Has one row for each item and each substitute that stood in for it, from the earliest.
+fn substitutions(items: [Item], walked: Plan) -> Text {
+  var spells = Map<(Size, Size), Spell>()
+  for meals in walked.days {
+    for meal in meals {
+      day = meal.need.day
+      wanted = meal.need.ingredient.wanted.item
+      for helping in meal.helpings {
+        if helping.portion.item == wanted { continue }
+        edit spell = spells.get_or_insert((wanted, helping.portion.item), Spell {
+          first: day,
+          last: day,
+          servings: 0,
+        })
+
+        spell.last = day
+        spell.servings += helping.servings
+      }
+    }
+  }
+
+  var rows = List<List<Text>>()
+  for (wanted, served), spell in spells {
+    rows.push([
+      items[wanted].name,
+      items[served].name,
+      "{date(spell.first)}",
+      "{date(spell.last)}",
+      "{spell.servings}",
+    ])
+  }
+
+  section("SUBSTITUTIONS", ["Item", "Replaced by", "First", "Last", "Servings"], rows, numbers: [4])
+}
+
+// Leaves out the items of which there never was any.
+fn balance(voyage: Voyage, walked: Plan) -> Text {
+  var rows = List<List<Text>>()
+  for at, item in voyage.items {
+    account = walked.accounts[at]
+    if account.stock + account.bought == 0 { continue }
+
+    shown = figures.of_account(account)
+    on_time = figures.remaining(account, walked.left_on_arrival[at])
+    numbers = [shown.stock, shown.bought, shown.used, shown.spoiled, shown.left, on_time]
+    var row: List<Text> = [item.name, item.measure.unit]
+    for number in numbers { row.push(figures.text(number)) }
+    rows.push(row)
+  }
+
+  title =
+    "LEFTOVERS after {date(voyage.schedule.last_day)} (stock + bought = used + spoiled + left)"
+  headings = ["Item", "Unit", "Stock", "Bought", "Used", "Spoiled", "Left", "Left if on time"]
+  section(title, headings, by_names(rows), numbers: [2, 3, 4, 5, 6, 7])
+}
+
+fn by_names(rows: [List<Text>]) -> List<List<Text>> {
+  rows.sorted_by(row => (unicode.name_key(row[0]), unicode.name_key(row[1])))
+}
+
+// Returns nothing if there are no rows. `numbers` has the columns to align on the right.
+fn section(title: Str, headings: [Str], rows: [List<Text>], numbers: [Int]) -> Text {
+  if rows.is_empty() { return "" }
+  alignments = List.filled_by(headings.size, column => {
+    if numbers.has(column) { unicode.Align.right } else { unicode.Align.left }
+  })
+
+  "{title}\n{unicode.format_table([headings.map(heading => Text(heading))] + rows, alignments)}"
+}
+
+fn date(day: Day) -> time.Date { time.Date.from_day_number(day) }
