@@ -37,3 +37,8 @@ expect_text err 'no such file or folder'
 
 expect_exit 0 "$PROGRAM" --help
 expect_text out usage
+
+# The example in README.md.
+expect_exit 0 "$PROGRAM" "$(dirname "$0")/../example" \
+  --depart 2027-02-01 --arrive 2027-02-19 --reserve-days 4
+expect_text out 'Bok choy  Frozen spinach   2027-02-16  2027-02-22        84'
