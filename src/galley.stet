@@ -41,7 +41,7 @@ spec fn is_out(lockers: [Locker], day: Int, portion: Portion) -> Bool {
   portion.item < lockers.size and in_date(lockers[portion.item], day) < portion.amount
 }
 
-spec fn in_date(locker: Locker, day: Int) -> Int {
+pub spec fn in_date(locker: Locker, day: Int) -> Int {
   locker.lots.sum(lot => if day <= lot.use_by { lot.amount } else { 0 })
 }
 
@@ -68,6 +68,11 @@ fn Meal.serve(edit self, edit lockers: [Locker], portion: Portion) {
   proved require is_listed(@need, portion)
   claim @need == old @need
   claim gave_out(old lockers, lockers, item => eaten(self, item) - eaten(old self, item))
+
+  // Food is drawn for the day of the meal, so that's the day that the locker holds its dates to.
+  claim every draw in lockers[portion.item].draws {
+    draw.day == @need.day or (old lockers)[portion.item].draws.has(draw)
+  }
 
   // Nobody is left waiting while there's a serving in date.
   claim @missing == 0 or is_out(lockers, @need.day, portion)

@@ -1,6 +1,6 @@
 // Walks through a voyage and its reserve days with a given order aboard.
 import ./amounts { Amount }
-import ./galley { Meal, drawn, eaten }
+import ./galley { Meal, drawn, eaten, in_date }
 import ./locker { Day, Locker, Lot }
 import ./voyage { Item, Voyage }
 
@@ -29,6 +29,9 @@ spec fn eaten_in_all(days: [List<Meal>], item: Int) -> Int {
 fn load(item: Item, packs: Packs) -> Locker {
   claim result.received == item.stock.sum(lot => lot.amount) + bought(item, packs)
   claim drawn(result) == 0
+  claim every lot in result.lots {
+    item.stock.has(lot) or (item.offer is some(offer) and lot.use_by == offer.use_by)
+  }
 
   offer = item.offer else return Locker(item.stock)
   Locker(item.stock + [Lot { use_by: offer.use_by, amount: packs * offer.size }])
@@ -54,6 +57,12 @@ pub fn walk(voyage: Voyage, packs: [Packs]) -> Plan {
     account.stock == voyage.items[item].stock.sum(lot => lot.amount)
       and account.bought == bought(voyage.items[item], packs[item])
       and account.used == eaten_in_all(result.days, item)
+  }
+
+  // Only what's still good on the last day is counted as left over.
+  claim result.lockers.size == voyage.items.size
+  claim every item, account in result.accounts {
+    account.left == in_date(result.lockers[item], voyage.schedule.last_day)
   }
 
   var lockers = List.filled_by(packs.size, item => load(voyage.items[item], packs[item]))
