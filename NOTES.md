@@ -16,3 +16,18 @@
 6. The order is in whole packs. More packs would change no meal, and one pack fewer would.
 
 ## Other rules
+- Every menu feeds the whole crew, and an ingredient that's listed twice for a day is served twice.
+- Nobody can sign off a ship that is late. From the day of arrival on, the count never falls below the day before's, though it may rise.
+- The crew list needs a count on or before the departure. Its rows may be in any order, but a date can't repeat.
+- A person's portion is never split between an item and its substitute. Less than a portion stays aboard, and is left over or spoils.
+- Each day, every dish gets its own item before any gets a substitute. Ties go by the order of menus.csv, and then of ingredients.csv.
+- The first listed substitute is ordered even if a later one is aboard. A substitute's own substitutes aren't followed.
+- A short-lived item is ordered if eating it early saves longer-lived stock for days that would otherwise lack it.
+- Stock that expired before departure counts as stock and as spoilage.
+- An ingredient that is neither aboard nor in the catalog isn't refused. It's replaced, or its days are named.
+- A day for which no menu lists anything is named at the top of the report, and doesn't change the exit code. A menu with no ingredients at all is refused.
+- Names of items and menus match whatever their case, and are printed as they were first spelled, starting with the catalog.
+- A pound is 453.59237 g, and an ounce is a weight. Leftovers are printed in kg, l, each or cans, and an item with no stock and no purchase is left out of them.
+- So that a row adds up, a figure may be rounded the other way by 0.001. A shortage is rounded up.
+- An amount has at most six decimals, and is at most a million kilos, litres, pieces or cans. A crew is at most 100,000. Portions and packs can't be 0.
+- The first mistake in the files stops the run, with its file and line, and no order is printed.
