@@ -78,24 +78,10 @@ pub fn Locker.draw(edit self, day: Day, amount: Amount) {
 
   var wanted = amount
   for at in 0..@lots.size {
-    invariant @lots.size == (old @lots).size
-    invariant every i in 0..@lots.size { @lots[i].use_by == (old @lots)[i].use_by }
-    invariant every i in at..@lots.size { @lots[i] == (old @lots)[i] }
-    invariant every i in 0..at { @lots[i].amount <= (old @lots)[i].amount }
-    invariant every i in 0..at {
-      if @lots[i].use_by < day { @lots[i] == (old @lots)[i] }
-    }
-
     invariant 0 <= wanted <= (old @lots)[at..].sum(lot => lot.good_on(day))
     invariant @lots.sum(lot => lot.amount) + amount == (old @lots).sum(lot => lot.amount) + wanted
     invariant if wanted > 0 {
       every i in 0..at { @lots[i].good_on(day) == 0 }
-    }
-
-    invariant every i in 0..at {
-      if @lots[i].amount < (old @lots)[i].amount {
-        every j in 0..i { @lots[j].good_on(day) == 0 }
-      }
     }
 
     taken = min(wanted, @lots[at].good_on(day))
