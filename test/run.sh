@@ -42,3 +42,9 @@ expect_text out usage
 expect_exit 0 "$PROGRAM" "$(dirname "$0")/../example" \
   --depart 2027-02-01 --arrive 2027-02-19 --reserve-days 4
 expect_text out 'Bok choy  Frozen spinach   2027-02-16  2027-02-22        84'
+
+# Output that can't be written mustn't pass for an order.
+if [ -w /dev/full ]; then
+  expect_exit 3 sh -c '"$0" ship --depart 2027-02-01 --arrive 2027-02-08 --reserve-days 2 > /dev/full' "$PROGRAM"
+  expect_text err 'the output is incomplete'
+fi
