@@ -95,6 +95,24 @@ test "days that can't be supplied are named, and the rest is still ordered" with
   })
 }
 
+// 120 eggs are aboard, and still only 40 of them are eaten in time.
+test "two rows of stock that are alike are two lots" with scenarios {
+  with_tool(() => {
+    write_file("ship/stock.csv", stock + "Eggs,5 dozen,2027-02-02\n")
+    expect run_command(week).stdout.contains(
+      "Eggs             each  120.000  120.000  156.000   80.000  4.000           52.000\n"
+    )
+  })
+}
+
+// 34 lb are eaten, so the 31 lb that aren't aboard take 7 boxes.
+test "an ingredient that's listed twice for a day is ordered twice" with scenarios {
+  with_tool(() => {
+    write_file("ship/ingredients.csv", ingredients + "\nDinner,1,Stew,Beef,8 oz")
+    expect run_command(week).stdout.contains("Butcher   Beef                 7  box, 5 lb\n")
+  })
+}
+
 test "a voyage can be one day long" with scenarios {
   with_tool(() => {
     result = run_command("ship --depart 2027-02-02 --arrive 2027-02-02 --reserve-days 0")

@@ -66,3 +66,39 @@ test "a day that the menus leave empty is named" {
   expect text.count("No menu lists anything") == 5 and text.contains("anything for 1970-01-03.\n")
   expect text.count("not in the catalog") == 5
 }
+
+test "a single pack is on the order" {
+  found = kale_and_peas(item([], (4, 8 * one)), item([], (99, 6 * one)))
+  expect report_on(found, [1, 1]).contains("""
+    ORDER
+    Supplier  Item  Packs  Pack
+    supplier  kale      1  pack
+    supplier  Peas      1  pack
+
+    """)
+}
+
+test "everything that is short on a day is listed, and the day counts once" {
+  var found = kale_and_peas(item([(9, 18 * one)]), item([(9, 9 * one)]))
+  peas = voyage.Ingredient { cycle_day: 1, wanted: voyage.Portion { item: 1, amount: one / 2 } }
+  found.menus[0].ingredients.push(peas)
+  expect report_on(found, [0, 0]).contains("""
+    1 day cannot be supplied.
+
+    CANNOT BE SUPPLIED
+    Date                  Menu   Item  Servings  Short by  Unit  Why it isn't ordered
+    1970-01-11 (reserve)  daily  kale    2 of 2     2.000  kg    not in the catalog
+    1970-01-11 (reserve)  daily  Peas    2 of 2     1.000  kg    not in the catalog
+
+    ORDER
+    """)
+}
+
+test "stock that is never touched is among the leftovers" {
+  found = kale_and_peas(item([(99, 20 * one)]), item([(99, 3 * one)]))
+  expect report_on(found, [0, 0]).ends_with("""
+    kale  kg    20.000   0.000  20.000    0.000  0.000            4.000
+    Peas  kg     3.000   0.000   0.000    0.000  3.000            3.000
+
+    """)
+}
