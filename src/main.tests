@@ -1,5 +1,7 @@
 // These tests run the real main on a simulated machine.
 import server/scenarios { CommandResult, run_command, start_command, write_file }
+import ./desk { Desk }
+import ./model
 
 const crew = "date,crew\n2027-02-01,10\n2027-02-04,12\n"
 const menus = "menu,cycle_days,day_one\nBreakfast,1,2027-01-01\nDinner,2,2027-01-31\n"
@@ -110,6 +112,21 @@ test "an ingredient that's listed twice for a day is ordered twice" with scenari
   with_tool(() => {
     write_file("ship/ingredients.csv", ingredients + "\nDinner,1,Stew,Beef,8 oz")
     expect run_command(week).stdout.contains("Butcher   Beef                 7  box, 5 lb\n")
+  })
+}
+
+test "the printed order is the right size, and the rest of the report follows from it" (given: Desk)
+    with scenarios {
+  with_tool(() => {
+    for (name, text) in given.files() { write_file("ship/{name}", text) }
+    result = run_command("ship {given.options()}")
+    lines = desk.lines_of(result.stdout)
+    packs = desk.ordered_packs(lines)
+    expect result.stderr == ""
+    expect (result.exit_code, lines) == desk.expected(given.voyage(), packs)
+
+    // Three people can't eat more than 4 units of 8 dishes on 7 days.
+    model.expect_right_size(given.voyage(), packs, plenty: 672)
   })
 }
 

@@ -66,12 +66,12 @@ fn SmallVoyage.voyage(self) -> Voyage {
 }
 
 // For each day and each need, what each person got.
-type Plate = Portion?
-type Plates = List<List<List<Plate>>>
+pub type Plate = Portion?
+pub type Plates = List<List<List<Plate>>>
 
 const empty: Plate = none
 
-data Outcome { plates: Plates, accounts: List<Account>, left_on_arrival: List<i128> }
+pub data Outcome { plates: Plates, accounts: List<Account>, left_on_arrival: List<i128> }
 
 fn outcome_of(walked: Plan) -> Outcome {
   plates = walked.days.map(meals => meals.map(meal => {
@@ -113,31 +113,37 @@ fn fill(edit plates: [Plate], edit shelves: [Shelf], portion: Portion) {
   }
 }
 
-fn model_crew(small: SmallVoyage, day: Int) -> Int {
-  (since, changed) = small.change
-  if day < since { return small.first_crew }
-  is_change_in_port = since >= 1 + small.days_at_sea
-  if is_change_in_port { max(changed, small.first_crew) } else { changed }
+// Goes through the days in turn, and takes up each count as its day comes.
+pub fn crew_on(voyage: Voyage, day: Int) -> Int {
+  var listed = 0, at_sea = 0
+  for passed in (voyage.crew.map(count => count.since).min() else panic("there's a count"))..=day {
+    if voyage.crew.first_where(count => count.since == passed) is some(count) {
+      listed = count.crew
+    }
+
+    if passed < voyage.schedule.arrival or passed == voyage.schedule.departure { at_sea = listed }
+  }
+
+  max(listed, at_sea)
 }
 
-fn model_dishes(voyage: Voyage, day: Int) -> List<Ingredient> {
-  voyage.menus.flat_map(menu => menu.ingredients.filter(ingredient => {
+pub fn dishes_of(menu: Menu, day: Int) -> List<Ingredient> {
+  menu.ingredients.filter(ingredient => {
     (menu.day_one + ingredient.cycle_day - 1 - day) % menu.cycle_days == 0
-  }))
+  })
 }
 
-fn model(small: SmallVoyage, packs: [Packs]) -> Outcome {
-  voyage = small.voyage()
-  var shelves = List.filled_by(3, at => shelf_of(voyage.items[at], packs[at]))
+pub fn model(voyage: Voyage, packs: [Packs]) -> Outcome {
+  var shelves = List.filled_by(packs.size, at => shelf_of(voyage.items[at], packs[at]))
   var outcome = Outcome { plates: [], accounts: [], left_on_arrival: [] }
-  for day in 1..=voyage.schedule.last_day {
+  for day in voyage.schedule.departure..=voyage.schedule.last_day {
     for edit shelf in shelves {
       shelf.account.spoiled += shelf.dates.count(date => date < day)
       shelf.dates.retain(date => date >= day)
     }
 
-    dishes = model_dishes(voyage, day)
-    var plates = List.filled(dishes.size, List.filled(model_crew(small, day), empty))
+    dishes = voyage.menus.flat_map(menu => dishes_of(menu, day))
+    var plates = List.filled(dishes.size, List.filled(crew_on(voyage, day), empty))
     for at, dish in dishes { fill(edit plates[at], edit shelves, dish.wanted) }
     for at, dish in dishes {
       for substitute in dish.substitutes { fill(edit plates[at], edit shelves, substitute) }
@@ -158,20 +164,23 @@ test "with any order, the walk serves and counts as the model does" (
   drawn: [Units; 3],
 ) {
   packs = drawn.map(count => Packs(count))
-  expect outcome_of(plan.walk(small.voyage(), packs)) == model(small, packs)
+  expect outcome_of(plan.walk(small.voyage(), packs)) == model(small.voyage(), packs)
 }
 
-test "more packs would change no meal, and one pack fewer would" (small: SmallVoyage) {
-  packs = order.choose_packs(small.voyage())
-  plates = model(small, packs).plates
-
-  // Four people can't eat more than 4 units of 6 dishes on 8 days.
-  expect model(small, [768, 768, 768]).plates == plates
-  expect model(small, packs.map(count => Packs(count + 1))).plates == plates
+// `plenty` is more packs of any item than the voyage could eat.
+pub fn expect_right_size(voyage: Voyage, packs: [Packs], plenty: Packs) {
+  plates = model(voyage, packs).plates
+  expect model(voyage, List.filled(packs.size, plenty)).plates == plates
+  expect model(voyage, packs.map(count => Packs(count + 1))).plates == plates
   for at, count in packs {
     if count == 0 { continue }
     var fewer = copy packs
     fewer[at] -= 1
-    expect model(small, fewer).plates != plates
+    expect model(voyage, fewer).plates != plates
   }
+}
+
+test "more packs would change no meal, and one pack fewer would" (small: SmallVoyage) {
+  // Four people can't eat more than 4 units of 6 dishes on 8 days.
+  expect_right_size(small.voyage(), order.choose_packs(small.voyage()), plenty: 768)
 }
