@@ -11,6 +11,21 @@ test "each unit has its legal size" {
   expect parse("2.5 dozen") == parse("30 pcs")
 }
 
+test "a unit is the same however it's spelled" {
+  (usual, others) = each(
+    ("g", "gram grams"),
+    ("kg", "kgs kilo kilos"),
+    ("oz", "ounce ounces"),
+    ("lb", "lbs pound pounds"),
+    ("l", "litre litres liter liters"),
+    ("each", "ea pc pcs piece pieces"),
+    ("dozen", "dozens doz"),
+    ("can", "cans tin tins"),
+  )
+
+  for other in others.words() { expect parse("3 {other}") == parse("3 {usual}") }
+}
+
 test "a case of cans is multiplied out" {
   expect parse("24 x 400 g") == parse("9.6 kg")
   expect parse("3X24×400G") == parse("28.8 kilos")

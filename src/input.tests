@@ -37,6 +37,15 @@ test "the files make a voyage" {
   expect found.items.map(item => item.name) == ["Peas", "Kale"]
 }
 
+test "an item is spelled as in the catalog, whatever the other files call it" {
+  texts = Texts {
+    ..texts_of(ingredients: "Lunch,1,peas,1 g"),
+    stock: "item,amount,use_by\nPEAS,1 kg,none",
+  }
+
+  expect read_voyage(texts, schedule).items.map(item => item.name) == ["Peas", "Kale"]
+}
+
 test "mistakes in the crew list" {
   expect complaint(texts_of(crew: each("", "1970-01-12,20")))
     == "crew.csv: there's no count on or before the departure, 1970-01-11"

@@ -102,3 +102,9 @@ test "stock that is never touched is among the leftovers" {
 
     """)
 }
+
+test "a shortage of less than a gram doesn't print as nothing" {
+  var found = kale_and_peas(item([]), item([]))
+  found.menus[0].ingredients[0].wanted.amount = 1
+  expect report_on(found, [0, 0]).count("2 of 2     0.001  kg") == 10
+}
