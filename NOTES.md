@@ -17,7 +17,7 @@
 
 ## Other rules
 - Every menu feeds the whole crew, and an ingredient that's listed twice for a day is served twice.
-- Nobody can sign off a ship that is late. From the day of arrival on, the count never falls below the day before's, though it may rise.
+- Nobody can sign off a ship that is late. From the day of arrival on, the count never falls below that of the last day at sea, though it may rise above it.
 - The crew list needs a count on or before the departure. Its rows may be in any order, but a date can't repeat.
 - A person's portion is never split between an item and its substitute. Less than a portion stays aboard, and is left over or spoils.
 - Each day, every dish gets its own item before any gets a substitute. Ties go by the order of menus.csv, and then of ingredients.csv.

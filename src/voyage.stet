@@ -52,6 +52,18 @@ pub fn listed_crew(counts: [CrewCount], day: Day) -> Headcount? {
 // Nobody can sign off a ship that is late, so from the day of arrival on, there are at least as
 // many to feed as on the day before.
 pub fn Voyage.crew_on(self, day: Day) -> Headcount {
+  // Nobody who is listed goes unfed, and nobody else is fed before the day of arrival.
+  claim listed_crew(@crew, day) is some(listed)
+    and result >= listed
+    and if day < @schedule.arrival or day == @schedule.departure { result == listed }
+
+  // From then on, so are those who were aboard on the last day at sea.
+  claim if day >= @schedule.arrival {
+    listed_crew(@crew, max(@schedule.departure, @schedule.arrival - 1)) is some(at_sea)
+      and result >= at_sea
+      and (result == at_sea or listed_crew(@crew, day) == result)
+  }
+
   last_day_at_sea = max(@schedule.departure, @schedule.arrival - 1)
   max(@listed_on(day), @listed_on(min(day, last_day_at_sea)))
 }
@@ -61,10 +73,28 @@ fn Voyage.listed_on(self, day: Day) -> Headcount {
 }
 
 // The cycle runs both ways from `day_one`.
-pub fn Menu.cycle_day_on(self, day: Day) -> DayCount { (day - @day_one).floor_mod(@cycle_days) + 1 }
+pub fn Menu.cycle_day_on(self, day: Day) -> DayCount {
+  // The latest day 1 was `result - 1` days ago, a whole number of cycles from `day_one`.
+  claim result <= @cycle_days and (day - (result - 1) - @day_one).floor_mod(@cycle_days) == 0
+
+  (day - @day_one).floor_mod(@cycle_days) + 1
+}
+
+// A menu's ingredients for a day, each as often as it's listed.
+spec fn due_on(menu: Menu, day: Day) -> [Ingredient] {
+  menu.ingredients.filter(ingredient => {
+    ingredient.cycle_day == (day - menu.day_one).floor_mod(menu.cycle_days) + 1
+  })
+}
 
 pub fn Voyage.needs_on(self, day: Day) -> List<Need> {
   claim every need in result { need.day == day and need.servings == @crew_on(day) }
+
+  // Every ingredient of the day is found, in the order of the files, and nothing else is.
+  claim result.map(need => need.ingredient) == @menus.flat_map(menu => due_on(menu, day))
+  claim every need in result {
+    need.menu < @menus.size and @menus[need.menu].ingredients.has(need.ingredient)
+  }
 
   servings = @crew_on(day)
   var needs = List<Need>()

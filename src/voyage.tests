@@ -29,6 +29,7 @@ test "those who sign off in port are fed through the reserve, and so are those w
   expect voyage_with([(10, 20), (14, 12)]).daily_crew() == [20, 20, 20, 20, 20, 20, 20, 20]
   expect voyage_with([(10, 20), (13, 12)]).daily_crew() == [20, 20, 20, 12, 12, 12, 12, 12]
   expect voyage_with([(10, 20), (16, 23)]).daily_crew() == [20, 20, 20, 20, 20, 20, 23, 23]
+  expect voyage_with([(10, 20), (14, 23), (16, 9)]).daily_crew() == [20, 20, 20, 20, 23, 23, 20, 20]
 }
 
 test "there's no count before the first" {
