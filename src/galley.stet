@@ -1,5 +1,5 @@
 // Serves one day's menus from the lockers, turning to substitutes for what is gone or expired.
-import ./locker { Locker }
+import ./locker { Locker, ate_soonest, lasting }
 import ./voyage { Headcount, Need, Portion }
 
 pub data Helping { portion: Portion, servings: Headcount }
@@ -34,6 +34,18 @@ pub spec fn gave_out(before: [Locker], after: [Locker], given: fn(Int) -> Int) -
   }
 }
 
+// From `before` to `after`, each locker gave out `given` of what was good on `day`, soonest first.
+pub spec fn gave_soonest(
+  before: [Locker],
+  after: [Locker],
+  day: Int,
+  given: fn(Int) -> Int,
+) -> Bool {
+  after.size == before.size and every item in 0..after.size {
+    ate_soonest(before[item].lots, after[item].lots, day, given(item))
+  }
+}
+
 pub spec fn drawn(locker: Locker) -> Int { locker.draws.sum(draw => draw.amount) }
 
 // There isn't one serving of this portion in date.
@@ -41,9 +53,7 @@ spec fn is_out(lockers: [Locker], day: Int, portion: Portion) -> Bool {
   portion.item < lockers.size and in_date(lockers[portion.item], day) < portion.amount
 }
 
-pub spec fn in_date(locker: Locker, day: Int) -> Int {
-  locker.lots.sum(lot => if day <= lot.use_by { lot.amount } else { 0 })
-}
+pub spec fn in_date(locker: Locker, day: Int) -> Int { lasting(locker.lots, day) }
 
 spec fn none_refilled(before: [Locker], after: [Locker], day: Int) -> Bool {
   after.size == before.size
@@ -68,6 +78,12 @@ fn Meal.serve(edit self, edit lockers: [Locker], portion: Portion) {
   proved require is_listed(@need, portion)
   claim @need == old @need
   claim gave_out(old lockers, lockers, item => eaten(self, item) - eaten(old self, item))
+  claim gave_soonest(
+    old lockers,
+    lockers,
+    @need.day,
+    item => eaten(self, item) - eaten(old self, item),
+  )
 
   // Food is drawn for the day of the meal, so that's the day that the locker holds its dates to.
   claim every draw in lockers[portion.item].draws {
@@ -92,6 +108,12 @@ fn Meal.serve(edit self, edit lockers: [Locker], portion: Portion) {
 fn Meal.serve_substitutes(edit self, edit lockers: [Locker]) {
   claim @need == old @need
   claim gave_out(old lockers, lockers, item => eaten(self, item) - eaten(old self, item))
+  claim gave_soonest(
+    old lockers,
+    lockers,
+    @need.day,
+    item => eaten(self, item) - eaten(old self, item),
+  )
   claim none_refilled(old lockers, lockers, @need.day) and substitutes_were_tried(self, lockers)
   claim if old @missing == 0 { @missing == 0 and @helpings == old @helpings }
 
@@ -104,6 +126,12 @@ pub fn serve_day(edit lockers: [Locker], needs: [Need]) -> List<Meal> {
   proved require every need in needs { need.day == needs[0].day }
   claim result.size == needs.size and every at, meal in result { meal.need == needs[at] }
   claim gave_out(old lockers, lockers, item => result.sum(meal => eaten(meal, item)))
+  claim if needs.is_empty() {
+    lockers == old lockers
+  } else {
+    gave_soonest(old lockers, lockers, needs[0].day, item => result.sum(meal => eaten(meal, item)))
+  }
+
   claim every meal in result { own_item_came_first(meal, lockers) }
   claim every meal in result { substitutes_were_tried(meal, lockers) }
 
@@ -114,7 +142,12 @@ pub fn serve_day(edit lockers: [Locker], needs: [Need]) -> List<Meal> {
     meals.push(meal)
   }
 
-  for at in 0..meals.size { meals[at].serve_substitutes(edit lockers) }
+  for at in 0..meals.size {
+    invariant meals.size == needs.size and every i, meal in meals { meal.need == needs[i] }
+    invariant every i in 0..at { substitutes_were_tried(meals[i], lockers) }
+
+    meals[at].serve_substitutes(edit lockers)
+  }
 
   meals
 }

@@ -24,6 +24,21 @@ pub type Locker {
     every sooner in 0..later { @lots[sooner].use_by <= @lots[later].use_by }
   }
 
+// How much of these lots is still good on `date`.
+pub spec fn lasting(lots: [Lot], date: Int) -> Int {
+  lots.sum(lot => if date <= lot.use_by { lot.amount } else { 0 })
+}
+
+// From `before` to `after`, `amount` was eaten on `day`. All of it was good on that day, and what
+// lasts to any later date was touched only once everything that expires sooner was gone.
+pub spec fn ate_soonest(before: [Lot], after: [Lot], day: Int, amount: Int) -> Bool {
+  amount >= 0 and every date: Day {
+    if day <= date {
+      lasting(after, date) == min(lasting(before, date), lasting(before, day) - amount)
+    }
+  }
+}
+
 pub fn Locker.new(lots: [Lot]) -> Locker {
   claim is_permutation(result.lots, lots) and result.draws.is_empty()
   claim result.received == lots.sum(lot => lot.amount)
@@ -76,6 +91,8 @@ pub fn Locker.draw(edit self, day: Day, amount: Amount) {
     }
   }
 
+  claim ate_soonest(old @lots, @lots, day, amount)
+
   var wanted = amount
   for at in 0..@lots.size {
     invariant 0 <= wanted <= (old @lots)[at..].sum(lot => lot.good_on(day))
@@ -84,10 +101,38 @@ pub fn Locker.draw(edit self, day: Day, amount: Amount) {
       every i in 0..at { @lots[i].good_on(day) == 0 }
     }
 
+    invariant ate_soonest(old @lots, @lots, day, amount - wanted)
+
     taken = min(wanted, @lots[at].good_on(day))
+    spec before = @lots
     @lots[at].amount -= taken
+    proof if taken > 0 { first_good_lot_is_soonest(before, @lots, at, day, taken) }
     wanted -= taken
   }
 
   @draws.push(Draw { day, amount })
+}
+
+proof fn first_good_lot_is_soonest(before: [Lot], after: [Lot], at: Int, day: Day, taken: Int) {
+  require 0 <= at < before.size and day <= before[at].use_by and 0 <= taken <= before[at].amount
+  require after.size == before.size and after == before.with_item_at(at, after[at])
+  require after[at].use_by == before[at].use_by and after[at].amount == before[at].amount - taken
+  require every lot in before {
+    if day <= lot.use_by < before[at].use_by { lot.amount == 0 }
+  }
+
+  claim ate_soonest(before, after, day, taken)
+
+  prove every date: Day {
+    if day <= date <= before[at].use_by { lasting(before, date) == lasting(before, day) }
+  }
+
+  prove every date: Day {
+    if day <= date { lasting(after, date) <= lasting(after, day) }
+  }
+
+  prove every date: Day {
+    lasting(after, date)
+      == lasting(before, date) - if date <= before[at].use_by { taken } else { 0 }
+  }
 }

@@ -1,7 +1,7 @@
 // Walks through a voyage and its reserve days with a given order aboard.
 import ./amounts { Amount }
 import ./galley { Meal, drawn, eaten, in_date }
-import ./locker { Day, Locker, Lot }
+import ./locker { Day, Locker, Lot, lasting }
 import ./voyage { Item, Voyage }
 
 pub type Packs = i128 where it >= 0
@@ -26,12 +26,61 @@ spec fn eaten_in_all(days: [List<Meal>], item: Int) -> Int {
   days.sum(meals => meals.sum(meal => eaten(meal, item)))
 }
 
+// How much of an item's stock and purchase is still good on `date`, if none of it is eaten.
+spec fn supplied(item: Item, packs: Int, date: Int) -> Int {
+  claim result >= 0 or packs < 0
+
+  is_purchase_good = item.offer is some(offer) and date <= offer.use_by
+  lasting(item.stock, date) + if is_purchase_good { bought(item, packs) } else { 0 }
+}
+
+// The most of an item that could still be good after these days' meals, whichever lots they came
+// from. Each morning, that's no more than there was the night before, nor than was supplied with so
+// late a date. There's less if a lot is ever eaten before one that expires sooner.
+spec fn most_left(voyage: Voyage, packs: [Packs], days: [List<Meal>], item: Int) -> Int {
+  require 0 <= item < voyage.items.size == packs.size
+
+  claim result
+    <= supplied(voyage.items[item], packs[item], voyage.schedule.departure + max(days.size - 1, 0))
+  claim every offset in 0..days.size {
+    result + eaten_in_all(days[offset..], item)
+      <= supplied(voyage.items[item], packs[item], voyage.schedule.departure + offset)
+  }
+
+  meals =
+    days.last() else return supplied(voyage.items[item], packs[item], voyage.schedule.departure)
+  before = days[..days.size - 1]
+  in_date_today = supplied(voyage.items[item], packs[item], voyage.schedule.departure + before.size)
+  min(most_left(voyage, packs, before, item), in_date_today) - meals.sum(meal => eaten(meal, item))
+}
+
+// After these days' meals, the locker has all that it could have, for that day and each later one.
+spec fn holds_most(
+  voyage: Voyage,
+  packs: [Packs],
+  days: [List<Meal>],
+  item: Int,
+  locker: Locker,
+) -> Bool {
+  require 0 <= item < voyage.items.size == packs.size
+
+  most = most_left(voyage, packs, days, item)
+  most >= 0 and every date: Day {
+    if date >= voyage.schedule.departure + max(days.size - 1, 0) {
+      in_date(locker, date) == min(most, supplied(voyage.items[item], packs[item], date))
+    }
+  }
+}
+
 fn load(item: Item, packs: Packs) -> Locker {
   claim result.received == item.stock.sum(lot => lot.amount) + bought(item, packs)
   claim drawn(result) == 0
   claim every lot in result.lots {
     item.stock.has(lot) or (item.offer is some(offer) and lot.use_by == offer.use_by)
   }
+
+  // Every lot that's aboard keeps its own date, and so does the purchase.
+  claim every date: Day { in_date(result, date) == supplied(item, packs, date) }
 
   offer = item.offer else return Locker(item.stock)
   Locker(item.stock + [Lot { use_by: offer.use_by, amount: packs * offer.size }])
@@ -65,11 +114,39 @@ pub fn walk(voyage: Voyage, packs: [Packs]) -> Plan {
     account.left == in_date(result.lockers[item], voyage.schedule.last_day)
   }
 
+  // Nothing is eaten past its date: the meals from any day on never take more of an item than was
+  // supplied with that date or a later one.
+  claim every item in 0..voyage.items.size {
+    every offset in 0..result.days.size {
+      eaten_in_all(result.days[offset..], item)
+        <= supplied(voyage.items[item], packs[item], voyage.schedule.departure + offset)
+    }
+  }
+
+  // The soonest to expire is eaten first, so no other choice of lots would have left more.
+  claim every item, account in result.accounts {
+    account.left == most_left(voyage, packs, result.days, item)
+  }
+
+  claim result.left_on_arrival.size == voyage.items.size
+  claim every item, left in result.left_on_arrival {
+    days_to_port = voyage.schedule.arrival - voyage.schedule.departure + 1
+    left == most_left(voyage, packs, result.days[..days_to_port], item)
+  }
+
   var lockers = List.filled_by(packs.size, item => load(voyage.items[item], packs[item]))
   var days = List<List<Meal>>(), left_on_arrival = List<Amount>()
   for day in voyage.schedule.departure..voyage.schedule.last_day + 1 {
     invariant lockers.size == packs.size
     invariant every item in 0..lockers.size { drawn(lockers[item]) == eaten_in_all(days, item) }
+    invariant days.size == day - voyage.schedule.departure
+    invariant every item in 0..lockers.size { holds_most(voyage, packs, days, item, lockers[item]) }
+    invariant if day > voyage.schedule.arrival {
+      days_to_port = voyage.schedule.arrival - voyage.schedule.departure + 1
+      left_on_arrival.size == packs.size and every item, left in left_on_arrival {
+        left == most_left(voyage, packs, days[..days_to_port], item)
+      }
+    }
 
     days.push(galley.serve_day(edit lockers, voyage.needs_on(day)))
     if day == voyage.schedule.arrival {
