@@ -61,16 +61,25 @@ spec fn none_refilled(before: [Locker], after: [Locker], day: Int) -> Bool {
 }
 
 // Everyone got the menu's own item, or else it ran out.
-spec fn own_item_came_first(meal: Meal, lockers: [Locker]) -> Bool {
+pub spec fn own_item_came_first(meal: Meal, ran_out: fn(Portion) -> Bool) -> Bool {
   wanted = meal.need.ingredient.wanted
-  is_out(lockers, meal.need.day, wanted)
+  ran_out(wanted)
     or (meal.missing == 0 and every helping in meal.helpings { helping.portion == wanted })
 }
 
-// Everyone was served, or else every substitute ran out.
-spec fn substitutes_were_tried(meal: Meal, lockers: [Locker]) -> Bool {
-  meal.missing == 0
-    or every portion in meal.need.ingredient.substitutes { is_out(lockers, meal.need.day, portion) }
+// Each substitute ran out, or else everyone was served without turning to a later one.
+pub spec fn substitutes_were_tried(meal: Meal, ran_out: fn(Portion) -> Bool) -> Bool {
+  substitutes = meal.need.ingredient.substitutes
+  every at, portion in substitutes {
+    ran_out(portion) or (meal.missing == 0 and served_only(meal, substitutes[..at + 1]))
+  }
+}
+
+// Nothing was served but the menu's own item and these substitutes.
+spec fn served_only(meal: Meal, substitutes: [Portion]) -> Bool {
+  every helping in meal.helpings {
+    helping.portion == meal.need.ingredient.wanted or substitutes.has(helping.portion)
+  }
 }
 
 // Serves this portion to as many of those who are still waiting as there is food for.
@@ -106,6 +115,7 @@ fn Meal.serve(edit self, edit lockers: [Locker], portion: Portion) {
 }
 
 fn Meal.serve_substitutes(edit self, edit lockers: [Locker]) {
+  proved require served_only(self, [])
   claim @need == old @need
   claim gave_out(old lockers, lockers, item => eaten(self, item) - eaten(old self, item))
   claim gave_soonest(
@@ -114,10 +124,19 @@ fn Meal.serve_substitutes(edit self, edit lockers: [Locker]) {
     @need.day,
     item => eaten(self, item) - eaten(old self, item),
   )
-  claim none_refilled(old lockers, lockers, @need.day) and substitutes_were_tried(self, lockers)
+  claim none_refilled(old lockers, lockers, @need.day)
+  claim substitutes_were_tried(self, portion => is_out(lockers, @need.day, portion))
   claim if old @missing == 0 { @missing == 0 and @helpings == old @helpings }
 
-  for substitute in copy @need.ingredient.substitutes { @serve(edit lockers, substitute) }
+  for at, substitute in copy @need.ingredient.substitutes {
+    invariant served_only(self, @need.ingredient.substitutes[..at])
+    invariant every i in 0..at {
+      is_out(lockers, @need.day, @need.ingredient.substitutes[i])
+        or (@missing == 0 and served_only(self, @need.ingredient.substitutes[..i + 1]))
+    }
+
+    @serve(edit lockers, substitute)
+  }
 }
 
 // Every need gets its own item before any gets a substitute, so that standing in for one dish
@@ -132,8 +151,13 @@ pub fn serve_day(edit lockers: [Locker], needs: [Need]) -> List<Meal> {
     gave_soonest(old lockers, lockers, needs[0].day, item => result.sum(meal => eaten(meal, item)))
   }
 
-  claim every meal in result { own_item_came_first(meal, lockers) }
-  claim every meal in result { substitutes_were_tried(meal, lockers) }
+  claim every meal in result {
+    own_item_came_first(meal, portion => is_out(lockers, meal.need.day, portion))
+  }
+
+  claim every meal in result {
+    substitutes_were_tried(meal, portion => is_out(lockers, meal.need.day, portion))
+  }
 
   var meals = List<Meal>()
   for need in needs {
@@ -144,7 +168,11 @@ pub fn serve_day(edit lockers: [Locker], needs: [Need]) -> List<Meal> {
 
   for at in 0..meals.size {
     invariant meals.size == needs.size and every i, meal in meals { meal.need == needs[i] }
-    invariant every i in 0..at { substitutes_were_tried(meals[i], lockers) }
+    invariant every i in 0..at {
+      substitutes_were_tried(meals[i], portion => is_out(lockers, needs[0].day, portion))
+    }
+
+    invariant every i in at..meals.size { served_only(meals[i], []) }
 
     meals[at].serve_substitutes(edit lockers)
   }

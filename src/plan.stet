@@ -1,8 +1,8 @@
 // Walks through a voyage and its reserve days with a given order aboard.
 import ./amounts { Amount }
-import ./galley { Meal, drawn, eaten, in_date }
+import ./galley { Meal, drawn, eaten, in_date, own_item_came_first, substitutes_were_tried }
 import ./locker { Day, Locker, Lot, lasting }
-import ./voyage { Item, Voyage }
+import ./voyage { Item, Portion, Voyage }
 
 pub type Packs = i128 where it >= 0
 
@@ -47,11 +47,34 @@ spec fn most_left(voyage: Voyage, packs: [Packs], days: [List<Meal>], item: Int)
       <= supplied(voyage.items[item], packs[item], voyage.schedule.departure + offset)
   }
 
+  // It's what remains of all that was good on some day, so nothing that spoiled could have been
+  // saved.
+  claim days.is_empty() or any offset in 0..days.size {
+    result + eaten_in_all(days[offset..], item)
+      == supplied(voyage.items[item], packs[item], voyage.schedule.departure + offset)
+  }
+
   meals =
     days.last() else return supplied(voyage.items[item], packs[item], voyage.schedule.departure)
   before = days[..days.size - 1]
   in_date_today = supplied(voyage.items[item], packs[item], voyage.schedule.departure + before.size)
   min(most_left(voyage, packs, before, item), in_date_today) - meals.sum(meal => eaten(meal, item))
+}
+
+// No choice of lots would have left a serving of this portion in date after these days' meals.
+spec fn ran_out(voyage: Voyage, packs: [Packs], days: [List<Meal>], portion: Portion) -> Bool {
+  portion.item < voyage.items.size == packs.size
+    and most_left(voyage, packs, days, portion.item) < portion.amount
+}
+
+// On the last of these days, each meal turned to a substitute, or went without, only once all
+// that's listed before had run out.
+spec fn went_by_preference(voyage: Voyage, packs: [Packs], days: [List<Meal>]) -> Bool {
+  meals = days.last() else return true
+  every meal in meals {
+    own_item_came_first(meal, portion => ran_out(voyage, packs, days, portion))
+      and substitutes_were_tried(meal, portion => ran_out(voyage, packs, days, portion))
+  }
 }
 
 // After these days' meals, the locker has all that it could have, for that day and each later one.
@@ -134,6 +157,10 @@ pub fn walk(voyage: Voyage, packs: [Packs]) -> Plan {
     left == most_left(voyage, packs, result.days[..days_to_port], item)
   }
 
+  claim every count in 0..=result.days.size {
+    went_by_preference(voyage, packs, result.days[..count])
+  }
+
   var lockers = List.filled_by(packs.size, item => load(voyage.items[item], packs[item]))
   var days = List<List<Meal>>(), left_on_arrival = List<Amount>()
   for day in voyage.schedule.departure..voyage.schedule.last_day + 1 {
@@ -141,6 +168,7 @@ pub fn walk(voyage: Voyage, packs: [Packs]) -> Plan {
     invariant every item in 0..lockers.size { drawn(lockers[item]) == eaten_in_all(days, item) }
     invariant days.size == day - voyage.schedule.departure
     invariant every item in 0..lockers.size { holds_most(voyage, packs, days, item, lockers[item]) }
+    invariant every count in 0..=days.size { went_by_preference(voyage, packs, days[..count]) }
     invariant if day > voyage.schedule.arrival {
       days_to_port = voyage.schedule.arrival - voyage.schedule.departure + 1
       left_on_arrival.size == packs.size and every item, left in left_on_arrival {
