@@ -19,6 +19,11 @@ spec fn is_listed(need: Need, portion: Portion) -> Bool {
   portion == need.ingredient.wanted or need.ingredient.substitutes.has(portion)
 }
 
+// How many of those aboard have nothing on their plates.
+pub spec fn unfed(meal: Meal) -> Int {
+  meal.need.servings - meal.helpings.sum(helping => helping.servings)
+}
+
 // How much of an item went into a meal.
 pub spec fn eaten(meal: Meal, item: Int) -> Int {
   meal.helpings.sum(helping => {

@@ -3,6 +3,7 @@ import cli
 import io
 import system
 import time
+import ./galley { unfed }
 import ./input
 import ./order
 import ./plan
@@ -55,6 +56,19 @@ fn report_error(exit_code: u8, message: Str) -> u8 {
 }
 
 fn main() -> u8 {
+  // The report is of the chosen order, and of the walk with that order aboard.
+  claim before report.write(trip, packs, walked) {
+    order.choose_packs(trip) returned packs and plan.walk(trip, packs) returned walked
+  }
+
+  claim every report.write(_, _, _) returned text { result == 3 or io.printed() == text.bytes }
+
+  // A plan in which anyone goes without never exits with 0.
+  claim after report.write(_, _, walked) returned _ {
+    result == 3
+      or result == if walked.days.any(meals => meals.any(meal => unfed(meal) > 0)) { 1 } else { 0 }
+  }
+
   options = cli.read<Options>("provisions") catch e { return cli.report(e) }
   schedule = options.schedule()
     else return cli.report(cli.invalid("provisions", "--reserve-days runs past the year 9999"))

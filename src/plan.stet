@@ -1,6 +1,6 @@
 // Walks through a voyage and its reserve days with a given order aboard.
 import ./amounts { Amount }
-import ./galley { Meal, drawn, eaten, in_date, own_item_came_first, substitutes_were_tried }
+import ./galley { Meal, drawn, eaten, in_date, own_item_came_first, substitutes_were_tried, unfed }
 import ./locker { Day, Locker, Lot, lasting }
 import ./voyage { Item, Portion, Voyage }
 
@@ -191,6 +191,8 @@ pub fn walk(voyage: Voyage, packs: [Packs]) -> Plan {
 
 // Counts the days on which anyone goes without something.
 pub fn Plan.short_day_count(self) -> Int {
+  claim result == @days.count(meals => meals.any(meal => unfed(meal) > 0))
+
   @days.count(meals => meals.any(meal => meal.missing > 0))
 }
 

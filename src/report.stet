@@ -2,7 +2,7 @@
 import time
 import unicode
 import ./figures
-import ./galley { Meal }
+import ./galley { Meal, unfed }
 import ./locker { Day }
 import ./plan { Packs, Plan }
 import ./voyage { Item, Voyage }
@@ -42,15 +42,44 @@ fn summary(voyage: Voyage, walked: Plan) -> Text {
 }
 
 fn shortages(voyage: Voyage, walked: Plan) -> Text {
-  rows = walked.days.flat_map(meals => {
-    meals.filter(meal => meal.missing > 0).map(meal => shortage(voyage, meal))
-  })
-
   headings = ["Date", "Menu", "Item", "Servings", "Short by", "Unit", "Why it isn't ordered"]
-  section("CANNOT BE SUPPLIED", headings, rows, numbers: [3, 4])
+  section("CANNOT BE SUPPLIED", headings, shortage_rows(voyage, walked), numbers: [3, 4])
+}
+
+fn shortage_rows(voyage: Voyage, walked: Plan) -> List<List<Text>> {
+  // Each meal at which anyone goes without has a row, and no other meal has.
+  claim result.size == walked.days.sum(meals => meals.count(meal => unfed(meal) > 0))
+  claim every meals in walked.days {
+    every meal in meals {
+      if unfed(meal) > 0 { result.any(row => names(row, voyage, meal)) }
+    }
+  }
+
+  var rows = List<List<Text>>()
+  for meals in walked.days {
+    for meal in meals {
+      if meal.missing > 0 { rows.push(shortage(voyage, meal)) }
+    }
+  }
+
+  rows
+}
+
+// The row has the meal's date, menu and item, and how many go without.
+spec fn names(row: [Text], voyage: Voyage, meal: Meal) -> Bool {
+  row.size >= 4
+    and time.DayNumber.of(meal.need.day) is some(day)
+    and row[0].starts_with("{time.Date.from_day_number(day)}")
+    and voyage.menus.get(meal.need.menu) is some(menu)
+    and row[1] == menu.name
+    and voyage.items.get(meal.need.ingredient.wanted.item) is some(item)
+    and row[2] == item.name
+    and row[3] == "{meal.missing} of {meal.need.servings}"
 }
 
 fn shortage(voyage: Voyage, meal: Meal) -> List<Text> {
+  claim names(result, voyage, meal)
+
   day = meal.need.day
   wanted = meal.need.ingredient.wanted
   item = voyage.items[wanted.item]
