@@ -35,12 +35,18 @@ pub fn of_account(account: Account) -> Figures {
 
 // Rounds what's left on an earlier day as `of_account` does, so that equal amounts print the same.
 pub fn remaining(account: Account, left: Amount) -> Thousandths {
+  claim is_close(result, left)
+
   total = account.stock + account.bought
   nearest(total) - nearest(total - left)
 }
 
 // For a shortage, which mustn't print as 0.
-pub fn rounded_up(amount: Amount) -> Thousandths { (amount + step - 1) / step }
+pub fn rounded_up(amount: Amount) -> Thousandths {
+  claim amount <= result * step < amount + step
+
+  (amount + step - 1) / step
+}
 
 fn nearest(amount: Amount) -> Thousandths { (amount + step / 2) / step }
 

@@ -18,7 +18,7 @@ pub data Plan {
 // Where all of an item came from, and where it went by the last day's end.
 pub data Account { stock: Amount, bought: Amount, used: Amount, spoiled: Amount, left: Amount }
 
-spec fn bought(item: Item, packs: Int) -> Int {
+pub spec fn bought(item: Item, packs: Int) -> Int {
   if item.offer is some(offer) { packs * offer.size } else { 0 }
 }
 

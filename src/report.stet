@@ -1,10 +1,11 @@
 // Writes a plan out for the desk.
 import time
 import unicode
+import ./amounts { Amount }
 import ./figures
 import ./galley { Meal, unfed }
 import ./locker { Day }
-import ./plan { Packs, Plan }
+import ./plan { Account, Packs, Plan, bought }
 import ./voyage { Item, Voyage }
 
 pub fn write(voyage: Voyage, packs: [Packs], walked: Plan) -> Text {
@@ -95,6 +96,20 @@ fn shortage(voyage: Voyage, meal: Meal) -> List<Text> {
 }
 
 fn order(items: [Item], packs: [Packs]) -> Text {
+  rows = order_rows(items, packs)
+  if rows.is_empty() { return "ORDER\nNothing to order.\n" }
+  section("ORDER", ["Supplier", "Item", "Packs", "Pack"], rows, numbers: [2])
+}
+
+fn order_rows(items: [Item], packs: [Packs]) -> List<List<Text>> {
+  require packs.size == items.size
+
+  // All that the plan buys has a row, and nothing else has.
+  claim result.size == range_list(0, items.size).count(at => bought(items[at], packs[at]) > 0)
+  claim every at, item in items {
+    if bought(item, packs[at]) > 0 { result.any(row => orders(row, item, packs[at])) }
+  }
+
   var rows = List<List<Text>>()
   for at, item in items {
     if item.offer is some(offer) and packs[at] > 0 {
@@ -102,8 +117,11 @@ fn order(items: [Item], packs: [Packs]) -> Text {
     }
   }
 
-  if rows.is_empty() { return "ORDER\nNothing to order.\n" }
-  section("ORDER", ["Supplier", "Item", "Packs", "Pack"], by_names(rows), numbers: [2])
+  by_names(rows)
+}
+
+spec fn orders(row: [Text], item: Item, packs: Packs) -> Bool {
+  item.offer is some(offer) and row == [offer.supplier, item.name, "{packs}", offer.pack]
 }
 
 data Spell { first: Day, last: Day, servings: Int }
@@ -143,28 +161,62 @@ fn substitutions(items: [Item], walked: Plan) -> Text {
   section("SUBSTITUTIONS", ["Item", "Replaced by", "First", "Last", "Servings"], rows, numbers: [4])
 }
 
-// Leaves out the items of which there never was any.
 fn balance(voyage: Voyage, walked: Plan) -> Text {
-  var rows = List<List<Text>>()
-  for at, item in voyage.items {
-    account = walked.accounts[at]
-    if account.stock + account.bought == 0 { continue }
-
-    shown = figures.of_account(account)
-    on_time = figures.remaining(account, walked.left_on_arrival[at])
-    numbers = [shown.stock, shown.bought, shown.used, shown.spoiled, shown.left, on_time]
-    var row: List<Text> = [item.name, item.measure.unit]
-    for number in numbers { row.push(figures.text(number)) }
-    rows.push(row)
-  }
-
   title =
     "LEFTOVERS after {date(voyage.schedule.last_day)} (stock + bought = used + spoiled + left)"
   headings = ["Item", "Unit", "Stock", "Bought", "Used", "Spoiled", "Left", "Left if on time"]
-  section(title, headings, by_names(rows), numbers: [2, 3, 4, 5, 6, 7])
+  section(title, headings, balance_rows(voyage.items, walked), numbers: [2, 3, 4, 5, 6, 7])
+}
+
+fn balance_rows(items: [Item], walked: Plan) -> List<List<Text>> {
+  require walked.accounts.size == items.size and walked.left_on_arrival.size == items.size
+
+  // Only the items of which there never was any are left out.
+  claim result.size == walked.accounts.count(account => was_aboard(account))
+  claim every at, account in walked.accounts {
+    if was_aboard(account) {
+      result.has(balance_row(items[at], account, walked.left_on_arrival[at]))
+    }
+  }
+
+  var rows = List<List<Text>>()
+  for at, item in items {
+    account = walked.accounts[at]
+    if account.stock + account.bought == 0 { continue }
+    rows.push(balance_row(item, account, walked.left_on_arrival[at]))
+  }
+
+  by_names(rows)
+}
+
+spec fn was_aboard(account: Account) -> Bool { account.stock > 0 or account.bought > 0 }
+
+fn balance_row(item: Item, account: Account, left_on_arrival: Amount) -> List<Text> {
+  // Each figure is in its own column.
+  claim result.size == 8 and result[0] == item.name and result[1] == item.measure.unit
+  claim if figures.of_account(account) returns rounded {
+    result[2..7] == [
+      figures.text(rounded.stock),
+      figures.text(rounded.bought),
+      figures.text(rounded.used),
+      figures.text(rounded.spoiled),
+      figures.text(rounded.left),
+    ]
+  }
+
+  claim result[7] == figures.text(figures.remaining(account, left_on_arrival))
+
+  shown = figures.of_account(account)
+  on_time = figures.remaining(account, left_on_arrival)
+  numbers = [shown.stock, shown.bought, shown.used, shown.spoiled, shown.left, on_time]
+  var row: List<Text> = [item.name, item.measure.unit]
+  for number in numbers { row.push(figures.text(number)) }
+  row
 }
 
 fn by_names(rows: [List<Text>]) -> List<List<Text>> {
+  claim is_permutation(result, rows)
+
   rows.sorted_by(row => (unicode.name_key(row[0]), unicode.name_key(row[1])))
 }
 
