@@ -1,5 +1,5 @@
 // Serves one day's menus from the lockers, turning to substitutes for what is gone or expired.
-import ./locker { Locker, ate_soonest, lasting }
+import ./locker { Draw, Locker, ate_soonest, lasting }
 import ./voyage { Headcount, Need, Portion }
 
 pub data Helping { portion: Portion, servings: Headcount }
@@ -48,6 +48,14 @@ pub spec fn gave_soonest(
 ) -> Bool {
   after.size == before.size and every item in 0..after.size {
     ate_soonest(before[item].lots, after[item].lots, day, given(item))
+      and logged_on(before[item].draws, after[item].draws, day)
+  }
+}
+
+// The log of draws has only grown, by draws on `day`.
+pub spec fn logged_on(before: [Draw], after: [Draw], day: Int) -> Bool {
+  after.size >= before.size and every at, draw in after {
+    if at < before.size { draw == before[at] } else { draw.day == day }
   }
 }
 

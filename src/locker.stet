@@ -29,6 +29,16 @@ pub spec fn lasting(lots: [Lot], date: Int) -> Int {
   lots.sum(lot => if date <= lot.use_by { lot.amount } else { 0 })
 }
 
+pub spec fn drawn_since(draws: [Draw], date: Int) -> Int {
+  draws.sum(draw => if date <= draw.day { draw.amount } else { 0 })
+}
+
+pub spec fn is_by_date(draws: [Draw]) -> Bool {
+  every later in 0..draws.size {
+    every sooner in 0..later { draws[sooner].day <= draws[later].day }
+  }
+}
+
 // From `before` to `after`, `amount` was eaten on `day`. All of it was good on that day, and what
 // lasts to any later date was touched only once everything that expires sooner was gone.
 pub spec fn ate_soonest(before: [Lot], after: [Lot], day: Int, amount: Int) -> Bool {

@@ -1,8 +1,10 @@
 // Walks through a voyage and its reserve days with a given order aboard.
 import ./amounts { Amount }
 import ./galley { Meal, drawn, eaten, in_date, own_item_came_first, substitutes_were_tried, unfed }
-import ./locker { Day, Locker, Lot, lasting }
+import ./locker { Day, Draw, Locker, Lot, drawn_since, is_by_date, lasting }
 import ./voyage { Item, Portion, Voyage }
+
+part proofs/plan
 
 pub type Packs = i128 where it >= 0
 
@@ -22,12 +24,12 @@ pub spec fn bought(item: Item, packs: Int) -> Int {
   if item.offer is some(offer) { packs * offer.size } else { 0 }
 }
 
-spec fn eaten_in_all(days: [List<Meal>], item: Int) -> Int {
+pub spec fn eaten_in_all(days: [List<Meal>], item: Int) -> Int {
   days.sum(meals => meals.sum(meal => eaten(meal, item)))
 }
 
 // How much of an item's stock and purchase is still good on `date`, if none of it is eaten.
-spec fn supplied(item: Item, packs: Int, date: Int) -> Int {
+pub spec fn supplied(item: Item, packs: Int, date: Int) -> Int {
   claim result >= 0 or packs < 0
 
   is_purchase_good = item.offer is some(offer) and date <= offer.use_by
@@ -95,9 +97,18 @@ spec fn holds_most(
   }
 }
 
+// The draws are the ones for these days' meals, in order of date.
+pub spec fn is_log_of(draws: [Draw], departure: Int, days: [List<Meal>], item: Int) -> Bool {
+  is_by_date(draws)
+    and every draw in draws { departure <= draw.day < departure + days.size }
+    and every offset in 0..=days.size {
+      drawn_since(draws, departure + offset) == eaten_in_all(days[offset..], item)
+    }
+}
+
 fn load(item: Item, packs: Packs) -> Locker {
   claim result.received == item.stock.sum(lot => lot.amount) + bought(item, packs)
-  claim drawn(result) == 0
+  claim drawn(result) == 0 and result.draws.is_empty()
   claim every lot in result.lots {
     item.stock.has(lot) or (item.offer is some(offer) and lot.use_by == offer.use_by)
   }
@@ -161,6 +172,10 @@ pub fn walk(voyage: Voyage, packs: [Packs]) -> Plan {
     went_by_preference(voyage, packs, result.days[..count])
   }
 
+  claim every item, locker in result.lockers {
+    is_log_of(locker.draws, voyage.schedule.departure, result.days, item)
+  }
+
   var lockers = List.filled_by(packs.size, item => load(voyage.items[item], packs[item]))
   var days = List<List<Meal>>(), left_on_arrival = List<Amount>()
   for day in voyage.schedule.departure..voyage.schedule.last_day + 1 {
@@ -169,6 +184,10 @@ pub fn walk(voyage: Voyage, packs: [Packs]) -> Plan {
     invariant days.size == day - voyage.schedule.departure
     invariant every item in 0..lockers.size { holds_most(voyage, packs, days, item, lockers[item]) }
     invariant every count in 0..=days.size { went_by_preference(voyage, packs, days[..count]) }
+    invariant every item in 0..lockers.size {
+      is_log_of(lockers[item].draws, voyage.schedule.departure, days, item)
+    }
+
     invariant if day > voyage.schedule.arrival {
       days_to_port = voyage.schedule.arrival - voyage.schedule.departure + 1
       left_on_arrival.size == packs.size and every item, left in left_on_arrival {
@@ -176,7 +195,24 @@ pub fn walk(voyage: Voyage, packs: [Packs]) -> Plan {
       }
     }
 
-    days.push(galley.serve_day(edit lockers, voyage.needs_on(day)))
+    spec at_dawn = lockers
+    meals = galley.serve_day(edit lockers, voyage.needs_on(day))
+    prove every item in 0..lockers.size {
+      holds_most(voyage, packs, days + [meals], item, lockers[item])
+        and is_log_of(lockers[item].draws, voyage.schedule.departure, days + [meals], item)
+    } by {
+      still_holds_most(voyage, packs, days, meals, item, at_dawn[item], lockers[item])
+      still_is_log(
+        at_dawn[item].draws,
+        lockers[item].draws,
+        voyage.schedule.departure,
+        days,
+        meals,
+        item,
+      )
+    }
+
+    days.push(meals)
     if day == voyage.schedule.arrival {
       left_on_arrival = lockers.map(locker => locker.good_on(day))
     }
