@@ -1,5 +1,6 @@
 // Serves one day's menus from the lockers, turning to substitutes for what is gone or expired.
 import ./locker { Draw, Locker, ate_soonest, lasting }
+import ./turns { Round, Turn, dish_of }
 import ./voyage { Headcount, Need, Portion }
 
 pub data Helping { portion: Portion, servings: Headcount }
@@ -68,6 +69,14 @@ spec fn is_out(lockers: [Locker], day: Int, portion: Portion) -> Bool {
 
 pub spec fn in_date(locker: Locker, day: Int) -> Int { lasting(locker.lots, day) }
 
+pub spec fn all_in_date(lockers: [Locker], day: Int) -> [Int] {
+  lockers.map(locker => in_date(locker, day))
+}
+
+spec fn turn_of(meal: Meal, lockers: [Locker]) -> Turn {
+  Turn { dish: dish_of(meal), left: all_in_date(lockers, meal.need.day) }
+}
+
 spec fn none_refilled(before: [Locker], after: [Locker], day: Int) -> Bool {
   after.size == before.size
     and every item in 0..after.size { in_date(after[item], day) <= in_date(before[item], day) }
@@ -117,6 +126,8 @@ fn Meal.serve(edit self, edit lockers: [Locker], portion: Portion) {
   claim none_refilled(old lockers, lockers, @need.day)
   claim @missing <= old @missing and if old @missing == 0 { @helpings == old @helpings }
   claim every helping in @helpings { helping.portion == portion or (old @helpings).has(helping) }
+  claim turn_of(self, lockers)
+    == turns.serve_one(dish_of(old self), all_in_date(old lockers, @need.day), portion)
 
   edit locker = lockers[portion.item]
   servings = Headcount(min(i128(@missing), locker.good_on(@need.day) / portion.amount))
@@ -140,8 +151,19 @@ fn Meal.serve_substitutes(edit self, edit lockers: [Locker]) {
   claim none_refilled(old lockers, lockers, @need.day)
   claim substitutes_were_tried(self, portion => is_out(lockers, @need.day, portion))
   claim if old @missing == 0 { @missing == 0 and @helpings == old @helpings }
+  claim turn_of(self, lockers) == turns.serve_each(
+    dish_of(old self),
+    all_in_date(old lockers, @need.day),
+    @need.ingredient.substitutes,
+  )
 
   for at, substitute in copy @need.ingredient.substitutes {
+    invariant turn_of(self, lockers) == turns.serve_each(
+      dish_of(old self),
+      all_in_date(old lockers, @need.day),
+      @need.ingredient.substitutes[..at],
+    )
+
     invariant served_only(self, @need.ingredient.substitutes[..at])
     invariant every i in 0..at {
       is_out(lockers, @need.day, @need.ingredient.substitutes[i])
@@ -172,14 +194,29 @@ pub fn serve_day(edit lockers: [Locker], needs: [Need]) -> List<Meal> {
     substitutes_were_tried(meal, portion => is_out(lockers, meal.need.day, portion))
   }
 
+  claim needs.is_empty() or turns.follow_from(result, all_in_date(old lockers, needs[0].day))
+
+  spec day = if needs.is_empty() { 0 } else { needs[0].day }
+  spec waiting = turns.unserved(needs)
+  spec at_dawn = all_in_date(lockers, day)
   var meals = List<Meal>()
-  for need in needs {
+  for at, need in needs {
+    invariant meals.size == at
+    invariant turns.serve_round(waiting, at_dawn, turns.own_items(needs)[..at]) == Round {
+      dishes: meals.map(meal => dish_of(meal)) + waiting[at..],
+      left: all_in_date(lockers, day),
+    }
+
     var meal = Meal { need, helpings: [], missing: need.servings }
     meal.serve(edit lockers, need.ingredient.wanted)
     meals.push(meal)
   }
 
+  spec first = turns.serve_round(waiting, at_dawn, turns.own_items(needs))
   for at in 0..meals.size {
+    invariant turns.serve_round(first.dishes, first.left, turns.substitutes(needs)[..at])
+      == Round { dishes: meals.map(meal => dish_of(meal)), left: all_in_date(lockers, day) }
+
     invariant meals.size == needs.size and every i, meal in meals { meal.need == needs[i] }
     invariant every i in 0..at {
       substitutes_were_tried(meals[i], portion => is_out(lockers, needs[0].day, portion))

@@ -2,6 +2,7 @@
 import ./amounts { Amount }
 import ./galley { Meal, drawn, eaten, in_date, own_item_came_first, substitutes_were_tried, unfed }
 import ./locker { Day, Draw, Locker, Lot, drawn_since, is_by_date, lasting }
+import ./turns
 import ./voyage { Item, Portion, Voyage }
 
 part proofs/plan
@@ -39,7 +40,7 @@ pub spec fn supplied(item: Item, packs: Int, date: Int) -> Int {
 // The most of an item that could still be good after these days' meals, whichever lots they came
 // from. Each morning, that's no more than there was the night before, nor than was supplied with so
 // late a date. There's less if a lot is ever eaten before one that expires sooner.
-spec fn most_left(voyage: Voyage, packs: [Packs], days: [List<Meal>], item: Int) -> Int {
+pub spec fn most_left(voyage: Voyage, packs: [Packs], days: [List<Meal>], item: Int) -> Int {
   require 0 <= item < voyage.items.size == packs.size
 
   claim result
@@ -61,6 +62,24 @@ spec fn most_left(voyage: Voyage, packs: [Packs], days: [List<Meal>], item: Int)
   before = days[..days.size - 1]
   in_date_today = supplied(voyage.items[item], packs[item], voyage.schedule.departure + before.size)
   min(most_left(voyage, packs, before, item), in_date_today) - meals.sum(meal => eaten(meal, item))
+}
+
+// The most of an item that could be in date on the morning after these days.
+pub spec fn most_at_dawn(voyage: Voyage, packs: [Packs], days: [List<Meal>], item: Int) -> Int {
+  require 0 <= item < voyage.items.size == packs.size
+
+  in_date_today = supplied(voyage.items[item], packs[item], voyage.schedule.departure + days.size)
+  min(most_left(voyage, packs, days, item), in_date_today)
+}
+
+// Each day's meals follow from its needs, and from what the days before it left in date.
+pub spec fn is_walk(voyage: Voyage, packs: [Packs], days: [List<Meal>]) -> Bool {
+  packs.size == voyage.items.size and every offset, meals in days {
+    turns.follow_from(
+      meals,
+      range_list(0, packs.size).map(item => most_at_dawn(voyage, packs, days[..offset], item)),
+    )
+  }
 }
 
 // No choice of lots would have left a serving of this portion in date after these days' meals.
@@ -172,6 +191,8 @@ pub fn walk(voyage: Voyage, packs: [Packs]) -> Plan {
     went_by_preference(voyage, packs, result.days[..count])
   }
 
+  // The proof that the order is the right size needs these two.
+  claim is_walk(voyage, packs, result.days)
   claim every item, locker in result.lockers {
     is_log_of(locker.draws, voyage.schedule.departure, result.days, item)
   }
@@ -188,6 +209,7 @@ pub fn walk(voyage: Voyage, packs: [Packs]) -> Plan {
       is_log_of(lockers[item].draws, voyage.schedule.departure, days, item)
     }
 
+    invariant is_walk(voyage, packs, days)
     invariant if day > voyage.schedule.arrival {
       days_to_port = voyage.schedule.arrival - voyage.schedule.departure + 1
       left_on_arrival.size == packs.size and every item, left in left_on_arrival {
@@ -212,6 +234,7 @@ pub fn walk(voyage: Voyage, packs: [Packs]) -> Plan {
       )
     }
 
+    proof still_is_walk(voyage, packs, days, meals, at_dawn)
     days.push(meals)
     if day == voyage.schedule.arrival {
       left_on_arrival = lockers.map(locker => locker.good_on(day))

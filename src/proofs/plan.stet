@@ -54,3 +54,23 @@ proof fn still_is_log(
     prove (days + [meals])[offset..] == days[offset..] + [meals]
   }
 }
+
+proof fn still_is_walk(
+  voyage: Voyage,
+  packs: [Packs],
+  days: [List<Meal>],
+  meals: [Meal],
+  at_dawn: [Locker],
+) {
+  require is_walk(voyage, packs, days) and at_dawn.size == packs.size
+  require voyage.schedule.departure + days.size <= voyage.schedule.last_day
+  require every item, locker in at_dawn { holds_most(voyage, packs, days, item, locker) }
+  require meals.is_empty()
+    or turns.follow_from(meals, galley.all_in_date(at_dawn, voyage.schedule.departure + days.size))
+  claim is_walk(voyage, packs, days + [meals])
+
+  most = range_list(0, packs.size).map(item => most_at_dawn(voyage, packs, days, item))
+  prove most == galley.all_in_date(at_dawn, voyage.schedule.departure + days.size)
+  prove turns.follow_from(meals, most)
+  prove every offset in 0..=days.size { (days + [meals])[..offset] == days[..offset] }
+}
