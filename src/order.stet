@@ -6,8 +6,12 @@
 import ./amounts { Amount }
 import ./galley { Meal }
 import ./locker { Draw, Locker, Lot, drawn_since, is_by_date, lasting }
-import ./plan { Packs, Plan, eaten_in_all, is_log_of, supplied }
-import ./voyage { Item, Voyage }
+import ./plan {
+  Packs, Plan, bought, day_count, eaten_in_all, is_log_of, is_walk, most_at_dawn, most_left,
+  supplied,
+}
+import ./turns { asked }
+import ./voyage { Item, Need, Voyage, needs_of }
 
 part proofs/order
 
@@ -52,18 +56,61 @@ pub fn choose_packs(voyage: Voyage) -> List<Packs> {
   })
 }
 
+// The order is the right size: more packs would change no meal, and fewer of any item would.
+pub proof fn order_is_right_size(voyage: Voyage, other: [Packs]) {
+  require choose_packs(voyage) returns _ and plan.walk(voyage, choose_packs(voyage)) returns _
+  require other.size == voyage.items.size and plan.walk(voyage, other) returns _
+  claim (plan.walk(voyage, other).days == plan.walk(voyage, choose_packs(voyage)).days)
+    == every item, packs in choose_packs(voyage) { other[item] >= packs }
+
+  chosen = choose_packs(voyage)
+  ample = ample_packs(voyage)
+  days = plan.walk(voyage, ample).days
+  same_walk(voyage, ample, days, chosen, plan.walk(voyage, chosen).days)
+  only_more_gives_same_walk(voyage, ample, days, chosen, other, plan.walk(voyage, other).days)
+}
+
+// What the voyage's first `count` days ask for of an item.
+spec fn asked_in(voyage: Voyage, count: Int, item: Int) -> Int {
+  require count <= day_count(voyage)
+  claim result >= 0
+
+  if count <= 0 { return 0 }
+  asked_in(voyage, count - 1, item)
+    + asked(needs_of(voyage, voyage.schedule.departure + count - 1), item)
+}
+
+spec fn is_ample(voyage: Voyage, packs: [Packs]) -> Bool {
+  packs.size == voyage.items.size and every at, item in voyage.items {
+    item.offer is none or bought(item, packs[at]) >= asked_in(voyage, day_count(voyage), at)
+  }
+}
+
 // Returns enough of each item to serve every need that lists it, as its own or as a substitute.
 fn ample_packs(voyage: Voyage) -> List<Packs> {
+  claim is_ample(voyage, result)
+
   var most = List.filled(voyage.items.size, Amount(0))
-  for day in voyage.schedule.departure..=voyage.schedule.last_day {
-    for need in voyage.needs_on(day) {
-      for portion in [need.ingredient.wanted] + need.ingredient.substitutes {
-        most[portion.item] += portion.amount * need.servings
-      }
+  for day in voyage.schedule.departure..voyage.schedule.last_day + 1 {
+    invariant every item, amount in most {
+      amount == asked_in(voyage, day - voyage.schedule.departure, item)
     }
+
+    add_asked(edit most, voyage.needs_on(day))
   }
 
   List.filled_by(most.size, at => packs_for(voyage.items[at], most[at]))
+}
+
+fn add_asked(edit totals: [Amount], needs: [Need]) {
+  claim totals.size == (old totals).size
+  claim every item, total in totals { total == (old totals)[item] + asked(needs, item) }
+
+  for need in needs {
+    for portion in [need.ingredient.wanted] + need.ingredient.substitutes {
+      totals[portion.item] += portion.amount * need.servings
+    }
+  }
 }
 
 // What's eaten from any day on has to come from the purchase, or from stock that's still good on

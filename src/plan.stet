@@ -3,7 +3,7 @@ import ./amounts { Amount }
 import ./galley { Meal, drawn, eaten, in_date, own_item_came_first, substitutes_were_tried, unfed }
 import ./locker { Day, Draw, Locker, Lot, drawn_since, is_by_date, lasting }
 import ./turns
-import ./voyage { Item, Portion, Voyage }
+import ./voyage { Item, Portion, Voyage, needs_of }
 
 part proofs/plan
 
@@ -72,14 +72,21 @@ pub spec fn most_at_dawn(voyage: Voyage, packs: [Packs], days: [List<Meal>], ite
   min(most_left(voyage, packs, days, item), in_date_today)
 }
 
+pub spec fn day_count(voyage: Voyage) -> Int {
+  voyage.schedule.last_day - voyage.schedule.departure + 1
+}
+
 // Each day's meals follow from its needs, and from what the days before it left in date.
 pub spec fn is_walk(voyage: Voyage, packs: [Packs], days: [List<Meal>]) -> Bool {
-  packs.size == voyage.items.size and every offset, meals in days {
-    turns.follow_from(
-      meals,
-      range_list(0, packs.size).map(item => most_at_dawn(voyage, packs, days[..offset], item)),
-    )
-  }
+  packs.size == voyage.items.size
+    and days.size <= day_count(voyage)
+    and every offset, meals in days {
+      meals.map(meal => meal.need) == needs_of(voyage, voyage.schedule.departure + offset)
+        and turns.follow_from(
+          meals,
+          range_list(0, packs.size).map(item => most_at_dawn(voyage, packs, days[..offset], item)),
+        )
+    }
 }
 
 // No choice of lots would have left a serving of this portion in date after these days' meals.

@@ -3,6 +3,8 @@
 import ./galley { Helping, Meal, eaten }
 import ./voyage { Headcount, Need, Portion }
 
+part proofs/turns
+
 pub spec data Dish { helpings: List<Helping>, missing: Headcount }
 
 // `left` has how much of each item is in date.
@@ -50,7 +52,8 @@ pub spec fn serve_round(dishes: [Dish], left: [Int], lists: [List<Portion>]) -> 
 }
 
 spec fn is_less(after: [Int], before: [Int]) -> Bool {
-  after.size == before.size and every item in 0..after.size { after[item] <= before[item] }
+  after.size == before.size
+    and every item in 0..after.size { min(before[item], 0) <= after[item] <= before[item] }
 }
 
 pub spec fn unserved(needs: [Need]) -> [Dish] {
@@ -76,5 +79,57 @@ pub spec fn follow_from(meals: [Meal], in_date: [Int]) -> Bool {
   served = serve_all(meals.map(meal => meal.need), in_date)
   meals.map(meal => dish_of(meal)) == served.dishes and every item, left in served.left {
     left == in_date[item] - meals.sum(meal => eaten(meal, item))
+  }
+}
+
+// How much of an item it would take to serve these needs from everything that's listed for them.
+pub spec fn asked(needs: [Need], item: Int) -> Int {
+  claim result >= 0
+
+  needs.sum(need => {
+    asked_of([need.ingredient.wanted] + need.ingredient.substitutes, need.servings, item)
+  })
+}
+
+pub spec fn asked_of(portions: [Portion], servings: Headcount, item: Int) -> Int {
+  claim result >= 0
+
+  portions.sum(portion => if portion.item == item { portion.amount * servings } else { 0 })
+}
+
+pub proof fn eats_at_most_asked(meals: [Meal], in_date: [Int], item: Int) {
+  require follow_from(meals, in_date) and 0 <= item < in_date.size
+  claim meals.sum(meal => eaten(meal, item)) <= asked(meals.map(meal => meal.need), item)
+
+  all_takes_at_most_asked(meals.map(meal => meal.need), in_date, item)
+}
+
+// A day has the same meals with other supplies, if these hold what was eaten, and if they have more
+// only of the items that couldn't have run out.
+pub proof fn same_meals(meals: [Meal], in_date: [Int], other_meals: [Meal], other: [Int]) {
+  require follow_from(meals, in_date) and follow_from(other_meals, other)
+  require meals.map(meal => meal.need) == other_meals.map(meal => meal.need)
+  require other.size == in_date.size
+  require every item in 0..other.size {
+    meals.sum(meal => eaten(meal, item)) <= other[item]
+      and (other[item] <= in_date[item]
+        or asked(meals.map(meal => meal.need), item) <= in_date[item])
+  }
+
+  claim other_meals == meals
+
+  // Both are compared with a day that has the larger amount of each item.
+  needs = meals.map(meal => meal.need)
+  most = range_list(0, other.size).map(item => max(in_date[item], other[item]))
+  prove every item in 0..other.size {
+    most[item] - serve_all(needs, most).left[item] <= in_date[item]
+  } by {
+    all_takes_at_most_asked(needs, most, item)
+  }
+
+  all_is_same(needs, most, in_date)
+  all_is_same(needs, most, other)
+  prove every at in 0..meals.size {
+    dish_of(other_meals[at]) == dish_of(meals[at]) and other_meals[at].need == meals[at].need
   }
 }

@@ -87,14 +87,25 @@ spec fn due_on(menu: Menu, day: Day) -> [Ingredient] {
   })
 }
 
+spec fn aboard_on(voyage: Voyage, day: Day) -> Headcount {
+  listed = listed_crew(voyage.crew, day) else 0
+  if day < voyage.schedule.arrival { return listed }
+  last_day_at_sea = max(voyage.schedule.departure, voyage.schedule.arrival - 1)
+  max(listed, listed_crew(voyage.crew, last_day_at_sea) else 0)
+}
+
+pub spec fn needs_of(voyage: Voyage, day: Day) -> [Need] {
+  range_list(0, voyage.menus.size).flat_map(menu => {
+    due_on(voyage.menus[menu], day)
+      .map(ingredient => Need { day, menu, servings: aboard_on(voyage, day), ingredient })
+  })
+}
+
 pub fn Voyage.needs_on(self, day: Day) -> List<Need> {
   claim every need in result { need.day == day and need.servings == @crew_on(day) }
 
   // Every ingredient of the day is found, in the order of the files, and nothing else is.
-  claim result.map(need => need.ingredient) == @menus.flat_map(menu => due_on(menu, day))
-  claim every need in result {
-    need.menu < @menus.size and @menus[need.menu].ingredients.has(need.ingredient)
-  }
+  claim result == needs_of(self, day)
 
   servings = @crew_on(day)
   var needs = List<Need>()

@@ -65,6 +65,7 @@ proof fn still_is_walk(
   require is_walk(voyage, packs, days) and at_dawn.size == packs.size
   require voyage.schedule.departure + days.size <= voyage.schedule.last_day
   require every item, locker in at_dawn { holds_most(voyage, packs, days, item, locker) }
+  require meals.map(meal => meal.need) == needs_of(voyage, voyage.schedule.departure + days.size)
   require meals.is_empty()
     or turns.follow_from(meals, galley.all_in_date(at_dawn, voyage.schedule.departure + days.size))
   claim is_walk(voyage, packs, days + [meals])
