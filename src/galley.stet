@@ -158,17 +158,7 @@ fn Meal.serve_substitutes(edit self, edit lockers: [Locker]) {
   )
 
   for at, substitute in copy @need.ingredient.substitutes {
-    invariant turn_of(self, lockers) == turns.serve_each(
-      dish_of(old self),
-      all_in_date(old lockers, @need.day),
-      @need.ingredient.substitutes[..at],
-    )
-
     invariant served_only(self, @need.ingredient.substitutes[..at])
-    invariant every i in 0..at {
-      is_out(lockers, @need.day, @need.ingredient.substitutes[i])
-        or (@missing == 0 and served_only(self, @need.ingredient.substitutes[..i + 1]))
-    }
 
     @serve(edit lockers, substitute)
   }

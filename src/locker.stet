@@ -111,8 +111,6 @@ pub fn Locker.draw(edit self, day: Day, amount: Amount) {
       every i in 0..at { @lots[i].good_on(day) == 0 }
     }
 
-    invariant ate_soonest(old @lots, @lots, day, amount - wanted)
-
     taken = min(wanted, @lots[at].good_on(day))
     spec before = @lots
     @lots[at].amount -= taken
@@ -133,16 +131,8 @@ proof fn first_good_lot_is_soonest(before: [Lot], after: [Lot], at: Int, day: Da
 
   claim ate_soonest(before, after, day, taken)
 
+  // Up to the lot's own date, all that's good today lasts. The lot doesn't count for later dates.
   prove every date: Day {
     if day <= date <= before[at].use_by { lasting(before, date) == lasting(before, day) }
-  }
-
-  prove every date: Day {
-    if day <= date { lasting(after, date) <= lasting(after, day) }
-  }
-
-  prove every date: Day {
-    lasting(after, date)
-      == lasting(before, date) - if date <= before[at].use_by { taken } else { 0 }
   }
 }

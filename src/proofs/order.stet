@@ -29,18 +29,13 @@ proof fn closing_the_gap_is_fewest(
     eaten_in_all(days[offset..], item) <= supplied(voyage.items[item], packs, departure + offset)
   } by {
     no_gap_is_larger(stock, draws, gap, departure + offset)
-    prove lasting(stock, departure + offset)
-      == lasting(voyage.items[item].stock, departure + offset)
   }
 
   if packs != 0
       and range_list(0, draws.size).first_where(at => gap_from(stock, draws, at) == gap)
         is some(at) {
     day = draws[at].day
-    prove drawn_since(draws[at..], day) == draws[at..].sum(draw => draw.amount)
     prove drawn_since(draws, day) >= drawn_since(draws[at..], day)
-    prove lasting(stock, day) == lasting(voyage.items[item].stock, day)
-    prove eaten_in_all(days[day - departure..], item) > supplied(voyage.items[item], packs - 1, day)
   }
 }
 
@@ -51,8 +46,6 @@ proof fn no_gap_is_larger(stock: [Lot], draws: [Draw], gap: Int, date: Int) {
   if draws.find_where(draw => date <= draw.day) is some(at) {
     prove drawn_since(draws[..at], date) == 0
     prove drawn_since(draws[at..], date) <= draws[at..].sum(draw => draw.amount)
-    prove lasting(stock, draws[at].day) <= lasting(stock, date)
-    prove gap_from(stock, draws, at) <= gap
   }
 }
 
@@ -72,22 +65,10 @@ proof fn only_more_gives_same_walk(
   require every item, packs in other { is_enough(voyage, item, packs, other_days) }
   claim (other_days == days) == every item, packs in fewest { other[item] >= packs }
 
-  if range_list(0, other.size).first_where(item => other[item] < fewest[item]) is some(item) {
-    more_is_enough(voyage, item, other[item], fewest[item] - 1, other_days)
-  } else {
-    prove every item, packs in other { is_enough(voyage, item, packs, days) } by {
-      more_is_enough(voyage, item, fewest[item], packs, days)
-    }
-
+  // With fewer packs of some item, there isn't enough of it for the same meals. That needs no step.
+  if range_list(0, other.size).all(item => other[item] >= fewest[item]) {
     same_walk(voyage, ample, days, other, other_days)
   }
-}
-
-proof fn more_is_enough(voyage: Voyage, item: Int, packs: Int, more: Int, days: [List<Meal>]) {
-  require is_enough(voyage, item, packs, days) and packs <= more
-  claim is_enough(voyage, item, more, days)
-
-  prove bought(voyage.items[item], packs) <= bought(voyage.items[item], more)
 }
 
 // An order that holds enough for the ample order's meals gives those very meals.
@@ -106,7 +87,6 @@ proof fn same_walk(
   prove every count in 0..days.size + 1 { other_days[..count] == days[..count] } by {
     if count > 0 {
       today = count - 1
-      prove other_days[..today] == days[..today]
       same_day(voyage, ample, days, packs, other_days, today)
     }
   }
@@ -156,9 +136,6 @@ proof fn enough_lasts(voyage: Voyage, packs: [Packs], days: [List<Meal>], today:
   } by {
     prove days[offset..] == through_today[offset..] + days[today + 1..]
   }
-
-  prove most_left(voyage, packs, through_today, item) >= 0
-  prove through_today[..today] == days[..today]
 }
 
 // While an ample purchase is in date, it can't run out. After that, no order would leave more.

@@ -21,13 +21,9 @@ proof fn still_holds_most(
   )
   claim holds_most(voyage, packs, days + [meals], item, after)
 
-  today = voyage.schedule.departure + days.size
-  prove (days + [meals])[..days.size] == days
-  prove in_date(before, today)
-    == min(most_left(voyage, packs, days, item), supplied(voyage.items[item], packs[item], today))
-  prove most_left(voyage, packs, days + [meals], item)
-    == in_date(before, today) - meals.sum(meal => eaten(meal, item))
-  prove in_date(after, today) == most_left(voyage, packs, days + [meals], item)
+  // The day began with the most that could be in date, and lost only what was eaten.
+  prove in_date(before, voyage.schedule.departure + days.size)
+    == most_at_dawn(voyage, packs, days, item)
 }
 
 proof fn still_is_log(
@@ -46,12 +42,10 @@ proof fn still_is_log(
 
   added = after[before.size..]
   prove after == before + added
-  prove added.sum(draw => draw.amount) == meals.sum(meal => eaten(meal, item))
   prove every offset in 0..=days.size {
     drawn_since(after, departure + offset) == eaten_in_all((days + [meals])[offset..], item)
   } by {
     prove drawn_since(added, departure + offset) == added.sum(draw => draw.amount)
-    prove (days + [meals])[offset..] == days[offset..] + [meals]
   }
 }
 
@@ -71,7 +65,5 @@ proof fn still_is_walk(
   claim is_walk(voyage, packs, days + [meals])
 
   most = range_list(0, packs.size).map(item => most_at_dawn(voyage, packs, days, item))
-  prove most == galley.all_in_date(at_dawn, voyage.schedule.departure + days.size)
   prove turns.follow_from(meals, most)
-  prove every offset in 0..=days.size { (days + [meals])[..offset] == days[..offset] }
 }

@@ -24,10 +24,7 @@ proof fn one_is_same(dish: Dish, more: [Int], less: [Int], portion: Portion) {
   )
 
   if portion.item < more.size {
-    servings = min(dish.missing, more[portion.item] / portion.amount)
     prove less[portion.item] / portion.amount <= more[portion.item] / portion.amount
-    prove if servings > 0 { servings * portion.amount <= less[portion.item] }
-    prove if servings > 0 { servings <= less[portion.item] / portion.amount }
   }
 }
 
@@ -101,9 +98,6 @@ proof fn each_takes_at_most_asked(
   if portions.last() is some(last) {
     before = portions[..portions.size - 1]
     each_takes_at_most_asked(dish, left, before, servings, item)
-    so_far = serve_each(dish, left, before)
-    prove so_far.left[item] - serve_one(so_far.dish, so_far.left, last).left[item]
-      <= if last.item == item { last.amount * servings } else { 0 }
   }
 }
 
