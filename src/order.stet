@@ -6,9 +6,9 @@
 import ./amounts { Amount }
 import ./galley { Meal }
 import ./locker { Draw, Locker, Lot, drawn_since, is_by_date, lasting }
-import ./plan {
-  Packs, Plan, bought, day_count, eaten_in_all, is_log_of, is_walk, most_at_dawn, most_left,
-  supplied,
+import ./plan { Packs, Plan }
+import ./supply {
+  bought, day_count, eaten_in_all, is_log_of, is_walk, most_at_dawn, most_left, supplied,
 }
 import ./turns { asked }
 import ./voyage { Item, Need, Voyage, needs_of }
@@ -57,6 +57,7 @@ pub fn choose_packs(voyage: Voyage) -> List<Packs> {
 }
 
 // The order is the right size: more packs would change no meal, and fewer of any item would.
+// It's about the runs that end, since a voyage that's large enough would overflow.
 pub proof fn order_is_right_size(voyage: Voyage, other: [Packs]) {
   require choose_packs(voyage) returns _ and plan.walk(voyage, choose_packs(voyage)) returns _
   require other.size == voyage.items.size and plan.walk(voyage, other) returns _

@@ -1,9 +1,13 @@
 // Walks through a voyage and its reserve days with a given order aboard.
 import ./amounts { Amount }
-import ./galley { Meal, drawn, eaten, in_date, own_item_came_first, substitutes_were_tried, unfed }
-import ./locker { Day, Draw, Locker, Lot, drawn_since, is_by_date, lasting }
+import ./galley { Meal, drawn, eaten, in_date, unfed }
+import ./locker { Day, Draw, Locker, Lot, drawn_since }
+import ./supply {
+  bought, eaten_in_all, holds_most, is_log_of, is_walk, most_at_dawn, most_left, supplied,
+  went_by_preference,
+}
 import ./turns
-import ./voyage { Item, Portion, Voyage, needs_of }
+import ./voyage { Item, Voyage, needs_of }
 
 part proofs/plan
 
@@ -20,117 +24,6 @@ pub data Plan {
 
 // Where all of an item came from, and where it went by the last day's end.
 pub data Account { stock: Amount, bought: Amount, used: Amount, spoiled: Amount, left: Amount }
-
-pub spec fn bought(item: Item, packs: Int) -> Int {
-  if item.offer is some(offer) { packs * offer.size } else { 0 }
-}
-
-pub spec fn eaten_in_all(days: [List<Meal>], item: Int) -> Int {
-  days.sum(meals => meals.sum(meal => eaten(meal, item)))
-}
-
-// How much of an item's stock and purchase is still good on `date`, if none of it is eaten.
-pub spec fn supplied(item: Item, packs: Int, date: Int) -> Int {
-  claim result >= 0 or packs < 0
-
-  is_purchase_good = item.offer is some(offer) and date <= offer.use_by
-  lasting(item.stock, date) + if is_purchase_good { bought(item, packs) } else { 0 }
-}
-
-// The most of an item that could still be good after these days' meals, whichever lots they came
-// from. Each morning, that's no more than there was the night before, nor than was supplied with so
-// late a date. There's less if a lot is ever eaten before one that expires sooner.
-pub spec fn most_left(voyage: Voyage, packs: [Packs], days: [List<Meal>], item: Int) -> Int {
-  require 0 <= item < voyage.items.size == packs.size
-
-  claim result
-    <= supplied(voyage.items[item], packs[item], voyage.schedule.departure + max(days.size - 1, 0))
-  claim every offset in 0..days.size {
-    result + eaten_in_all(days[offset..], item)
-      <= supplied(voyage.items[item], packs[item], voyage.schedule.departure + offset)
-  }
-
-  // It's what remains of all that was good on some day, so nothing that spoiled could have been
-  // saved.
-  claim days.is_empty() or any offset in 0..days.size {
-    result + eaten_in_all(days[offset..], item)
-      == supplied(voyage.items[item], packs[item], voyage.schedule.departure + offset)
-  }
-
-  meals =
-    days.last() else return supplied(voyage.items[item], packs[item], voyage.schedule.departure)
-  before = days[..days.size - 1]
-  in_date_today = supplied(voyage.items[item], packs[item], voyage.schedule.departure + before.size)
-  min(most_left(voyage, packs, before, item), in_date_today) - meals.sum(meal => eaten(meal, item))
-}
-
-// The most of an item that could be in date on the morning after these days.
-pub spec fn most_at_dawn(voyage: Voyage, packs: [Packs], days: [List<Meal>], item: Int) -> Int {
-  require 0 <= item < voyage.items.size == packs.size
-
-  in_date_today = supplied(voyage.items[item], packs[item], voyage.schedule.departure + days.size)
-  min(most_left(voyage, packs, days, item), in_date_today)
-}
-
-pub spec fn day_count(voyage: Voyage) -> Int {
-  voyage.schedule.last_day - voyage.schedule.departure + 1
-}
-
-// Each day's meals follow from its needs, and from what the days before it left in date.
-pub spec fn is_walk(voyage: Voyage, packs: [Packs], days: [List<Meal>]) -> Bool {
-  packs.size == voyage.items.size
-    and days.size <= day_count(voyage)
-    and every offset, meals in days {
-      meals.map(meal => meal.need) == needs_of(voyage, voyage.schedule.departure + offset)
-        and turns.follow_from(
-          meals,
-          range_list(0, packs.size).map(item => most_at_dawn(voyage, packs, days[..offset], item)),
-        )
-    }
-}
-
-// No choice of lots would have left a serving of this portion in date after these days' meals.
-spec fn ran_out(voyage: Voyage, packs: [Packs], days: [List<Meal>], portion: Portion) -> Bool {
-  portion.item < voyage.items.size == packs.size
-    and most_left(voyage, packs, days, portion.item) < portion.amount
-}
-
-// On the last of these days, each meal turned to a substitute, or went without, only once all
-// that's listed before had run out.
-spec fn went_by_preference(voyage: Voyage, packs: [Packs], days: [List<Meal>]) -> Bool {
-  meals = days.last() else return true
-  every meal in meals {
-    own_item_came_first(meal, portion => ran_out(voyage, packs, days, portion))
-      and substitutes_were_tried(meal, portion => ran_out(voyage, packs, days, portion))
-  }
-}
-
-// After these days' meals, the locker has all that it could have, for that day and each later one.
-spec fn holds_most(
-  voyage: Voyage,
-  packs: [Packs],
-  days: [List<Meal>],
-  item: Int,
-  locker: Locker,
-) -> Bool {
-  require 0 <= item < voyage.items.size == packs.size
-
-  most = most_left(voyage, packs, days, item)
-  most >= 0 and every date: Day {
-    if date >= voyage.schedule.departure + max(days.size - 1, 0) {
-      in_date(locker, date) == min(most, supplied(voyage.items[item], packs[item], date))
-    }
-  }
-}
-
-// The draws are the ones for these days' meals, in order of date.
-pub spec fn is_log_of(draws: [Draw], departure: Int, days: [List<Meal>], item: Int) -> Bool {
-  is_by_date(draws)
-    and every draw in draws { departure <= draw.day < departure + days.size }
-    and every offset in 0..=days.size {
-      drawn_since(draws, departure + offset) == eaten_in_all(days[offset..], item)
-    }
-}
 
 fn load(item: Item, packs: Packs) -> Locker {
   claim result.received == item.stock.sum(lot => lot.amount) + bought(item, packs)
@@ -194,6 +87,7 @@ pub fn walk(voyage: Voyage, packs: [Packs]) -> Plan {
     left == most_left(voyage, packs, result.days[..days_to_port], item)
   }
 
+  // On each day, nobody gets a substitute, or goes without, while something listed sooner is left.
   claim every count in 0..=result.days.size {
     went_by_preference(voyage, packs, result.days[..count])
   }

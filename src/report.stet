@@ -5,7 +5,8 @@ import ./amounts { Amount }
 import ./figures
 import ./galley { Meal, unfed }
 import ./locker { Day }
-import ./plan { Account, Packs, Plan, bought }
+import ./plan { Account, Packs, Plan }
+import ./supply { bought }
 import ./voyage { Item, Voyage }
 
 pub fn write(voyage: Voyage, packs: [Packs], walked: Plan) -> Text {

@@ -1,4 +1,4 @@
-// Shows that one more day's meals keep what `walk` knows of each locker.
+// Shows that one more day's meals keep the invariants of `walk`.
 part of plan
 
 proof fn still_holds_most(
