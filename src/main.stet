@@ -56,6 +56,9 @@ fn report_error(exit_code: u8, message: Str) -> u8 {
 }
 
 fn main() -> u8 {
+  // A voyage that was read gets its report.
+  claim after input.read_voyage(_, _) returned trip { report.write(trip, _, _) returned _ }
+
   // The report is of the chosen order, and of the walk with that order aboard.
   claim before report.write(trip, packs, walked) {
     order.choose_packs(trip) returned packs and plan.walk(trip, packs) returned walked
