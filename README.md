@@ -26,15 +26,23 @@ Amounts are written as `150 g`, `2.5 kg`, `8 oz`, `50 lb`, `250 ml`, `2 l`, `3 e
 [NOTES.md](NOTES.md) has the finer rules, and what was decided where the spec is silent.
 
 ## What's proved
-These hold for any voyage, once it has been read from the files.
-- Food is never drawn from a lot that is past its date on the day of the meal, nor while a good lot of the same item expires sooner.
-- For every item, stock plus purchases equals use plus spoilage plus leftovers. Purchases are whole packs, use is exactly what went into the meals, and leftovers are what's in date on the last day. The figures still add up after rounding, and each is within 0.001 of the exact amount.
-- No day is skipped. For each thing that a day's menus were found to ask for, each person gets a full portion of it or of a listed substitute, or is counted as missing.
-- A substitute is served only if the menu's own item has run out of servings in date by that day's end, and anyone goes without only if its substitutes have too.
+These hold for any voyage, once it has been read from the files, and for any run that ends.
+- **Everything on the menus is planned.** No day is skipped, and each has every ingredient at its place in its menu's cycle, as often as it's listed, for that day's crew. Each person gets a full portion of it or of a listed substitute, or is counted as missing.
+- **Nothing is eaten past its date.** From any day on, the meals never take more of an item than was aboard or ordered with that date or a later one.
+- **The soonest to expire is eaten first.** No lot is drawn on while a good lot of the same item expires sooner. So no other choice of lots for the same meals would leave more, on arrival or after the reserve.
+- **Substitutes come last, and in their order.** One is served only if less than a serving of the menu's own item, and of each earlier substitute, is in date by that day's end. Anyone goes without only if that's so of them all. Each day, every dish gets its own item before any gets a substitute.
+- **Every item balances.** Stock plus purchases equals use plus spoilage plus leftovers. Purchases are whole packs, use is exactly what went into the meals, and leftovers are what's in date on the last day. The figures still add up after rounding, and each is within 0.001 of the exact amount, as is "Left if on time".
+- **The order is the right size.** More packs would change no meal, and fewer of any item would, whatever else is bought. That is with the meals planned a day at a time. It doesn't say that no cleverer plan could supply a day that's named (see [NOTES.md](NOTES.md)).
+- **The report's tables leave nothing out.** ORDER has a row for each item that the plan buys, with its supplier and its number of packs. CANNOT BE SUPPLIED has one for each dish that anyone goes without, with its date, menu, item and servings. LEFTOVERS has one for each item that was aboard or bought, with its figures. This stops at the rows: laying them out as text is only tested.
+- **A short day is never passed over.** Such days are counted exactly, and the command exits with 1 if there's one and with 0 if there's none. It prints the report on the order that it chose. If that can't be written, it exits with 3.
+
+The claims on `walk` in [src/plan.stet](src/plan.stet) state most of this, in the terms of [src/supply.stet](src/supply.stet). The order's size is `order_is_right_size` in [src/order.stet](src/order.stet).
 
 ## What's only tested
-- That the order is the right size: more packs would change no meal, and one fewer would. This, the crew and menus on each day, the order among substitutes and "Left if on time" are compared with a slow model on generated voyages.
-- Reading the files, which includes converting units, dating purchases and scaling substitutes.
-- Printing the report, which includes naming each day on which someone is counted as missing, and the exit codes.
+- Reading the options and the files: that every row is counted, converting units, dating purchases, scaling substitutes, and refusing mistakes with exit code 2.
+- The report's text: the summary, the SUBSTITUTIONS table, a shortage's amount and reason, how figures are spelled, the order of rows, and putting the rows and sections together.
 
-Arithmetic is checked for overflow at run time.
+Besides the worked examples, one test runs the command on generated files, reads the packs from the printed order, and compares the whole report and the exit code with a slow model's. Those voyages have three items and last up to a week. [test/large.sh](test/large.sh) runs a year with 3,000 items, and the largest amounts.
+
+## What's checked at run time
+Arithmetic is checked for overflow, and positions in lists for their range. A run that fails such a check stops without printing an order. That this never happens is only tested.
