@@ -23,8 +23,9 @@ proof fn one_is_same(dish: Dish, more: [Int], less: [Int], portion: Portion) {
     serve_one(dish, more, portion).left,
   )
 
-  if portion.item < more.size {
-    prove less[portion.item] / portion.amount <= more[portion.item] / portion.amount
+  // Less food can't make more servings, and it still makes all those that were taken.
+  prove if portion.item < more.size {
+    less[portion.item] / portion.amount <= more[portion.item] / portion.amount
   }
 }
 
