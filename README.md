@@ -34,13 +34,14 @@ These hold for any voyage, once it has been read from the files, and for any run
 - **Every item balances.** Stock plus purchases equals use plus spoilage plus leftovers. Purchases are whole packs, use is exactly what went into the meals, and leftovers are what's in date on the last day. The figures still add up after rounding, and each is within 0.001 of the exact amount, as is "Left if on time".
 - **The order is the right size.** More packs would change no meal, and fewer of any item would, whatever else is bought. That is with the meals planned a day at a time. It doesn't say that no cleverer plan could supply a day that's named (see [NOTES.md](NOTES.md)).
 - **The report's tables leave nothing out.** ORDER has a row for each item that the plan buys, with its supplier and its number of packs. CANNOT BE SUPPLIED has one for each dish that anyone goes without, with its date, menu, item and servings. LEFTOVERS has one for each item that was aboard or bought, with its figures. This stops at the rows: laying them out as text is only tested.
-- **A short day is never passed over.** Such days are counted exactly, and the command exits with 1 if there's one and with 0 if there's none. It prints the report on the order that it chose. If that can't be written, it exits with 3.
+- **A short day is never passed over.** Such days are counted exactly. Unless the command exits with 3, it has printed the report on the order that it chose, and it exits with 1 if there's such a day and with 0 if there's none.
 
 The claims on `walk` in [src/plan.stet](src/plan.stet) state most of this, in the terms of [src/supply.stet](src/supply.stet). The order's size is `order_is_right_size` in [src/order.stet](src/order.stet).
 
 ## What's only tested
 - Reading the options and the files: that every row is counted, converting units, dating purchases, scaling substitutes, and refusing mistakes with exit code 2.
 - The report's text: the summary, the SUBSTITUTIONS table, a shortage's amount and reason, how figures are spelled, the order of rows, and putting the rows and sections together.
+- That the command exits with 3 only if its output can't be written.
 
 Besides the worked examples, one test runs the command on generated files, reads the packs from the printed order, and compares the whole report and the exit code with a slow model's. Those voyages have three items and last up to a week. [test/large.sh](test/large.sh) runs a year with 3,000 items, and the largest amounts.
 
