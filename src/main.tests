@@ -115,6 +115,17 @@ test "an ingredient that's listed twice for a day is ordered twice" with scenari
   })
 }
 
+// A no-break space, a doubled space and a zero-width space come with text that's pasted in.
+test "a name is the same item, whatever is in it that can't be seen" with scenarios {
+  name = each("Canned\u{a0}tomatoes", "Canned  tomatoes", "Canned tomatoes\u{200b}")
+  with_tool(() => {
+    write_file("ship/stock.csv", stock + "{name},4 kg,none\n")
+    report = run_command(week).stdout
+    expect report.contains("Canned tomatoes  kg     4.000    0.000    3.840    0.000  0.160")
+    expect not report.contains("Grocer")
+  })
+}
+
 test "the printed order is the right size, and the rest of the report follows from it" (given: Desk)
     with scenarios {
   with_tool(() => {
