@@ -72,3 +72,67 @@ test "mistakes in the ingredients" {
   expect complaint(texts_of(ingredients: "Lunch,1,Kale,0 g"))
     == "ingredients.csv, line 2: per_person: must be more than 0"
 }
+
+table Gap     | typed: Str {
+  space       | " "
+  doubled     | "  "
+  tab         | "\t"
+  line_break  | "\r\n"
+  no_break    | "\u{a0}"
+  narrow      | "\u{202f}"
+  ideographic | "\u{3000}"
+}
+
+table Unseen      | typed: Str {
+  nothing         | ""
+  zero_width      | "\u{200b}"
+  soft_hyphen     | "\u{ad}"
+  direction_mark  | "\u{200e}"
+  byte_order_mark | "\u{feff}"
+}
+
+// One way to type a cell, of the many that look alike in a spreadsheet.
+data Typing { before: Gap?, between: Gap, after: Gap?, unseen: Unseen, unseen_at: u8 }
+
+fn Typing.quoted(self, cell: Str) -> Text {
+  var text = "{@before?.typed else ""}{cell.replace(" ", @between.typed)}{@after?.typed else ""}"
+  text.insert(text.first_bytes(Int(@unseen_at) % (text.size + 1)).size, @unseen.typed)
+  "\"{text}\""
+}
+
+// Types each cell, the headings included, in the next of these ways.
+fn retyped(file: Str, ways: [Typing; 7]) -> Text {
+  var text = "", count = 0
+  for line in file.lines() {
+    cells = line.split(',').list()
+    typed = List.filled_by(cells.size, at => ways[(count + at) % ways.size].quoted(cells[at]))
+    text.add("{typed.join(",")}\n")
+    count += cells.size
+  }
+
+  text
+}
+
+test "files that look alike make the same voyage" (ways: [[Typing; 7]; 6]) {
+  plain = Texts {
+    crew: "date,crew\n1970-01-11,20",
+    menus: "menu,cycle days,day one\nNight meal,12,1970-01-01",
+    ingredients: "menu,day,item,per person\nNight meal,11,Bok choy,100 g",
+    stock: "item,amount,use by\nBok choy,2 lb,1970-01-12\nSnow peas,1 kg,none\nSnowpeas,1 kg,none",
+    catalog: "item,supplier,pack,contents,shelf days\nSnow peas,Cold store,big bag,4 x 1 kg,300",
+    substitutes: "item,amount,substitute,substitute amount\nBok choy,2 lb,Snow peas,1 lb",
+  }
+
+  typed = Texts {
+    crew: retyped(plain.crew, ways[0]),
+    menus: retyped(plain.menus, ways[1]),
+    ingredients: retyped(plain.ingredients, ways[2]),
+    stock: retyped(plain.stock, ways[3]),
+    catalog: retyped(plain.catalog, ways[4]),
+    substitutes: retyped(plain.substitutes, ways[5]),
+  }
+
+  found = read_voyage(typed, schedule)
+  expect found == read_voyage(plain, schedule)
+  expect found.items.map(item => item.name) == ["Snow peas", "Bok choy", "Snowpeas"]
+}
