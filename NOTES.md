@@ -26,6 +26,7 @@
 - Stock that expired before departure counts as stock and as spoilage.
 - An ingredient that is neither aboard nor in the catalog isn't refused. It's replaced, or its days are named.
 - A day for which no menu lists anything is named at the top of the report, and doesn't change the exit code. A menu with no ingredients at all is refused.
+- A cell is read as it looks. Characters that can't be seen are dropped, and any run of spaces, tabs or line breaks is one space, or none at either end.
 - Names of items and menus match whatever their case, and are printed as they were first spelled, starting with the catalog.
 - A pound is 453.59237 g, and an ounce is a weight. Leftovers are printed in kg, l, each or cans, and an item with no stock and no purchase is left out of them.
 - So that a row adds up, a figure may be rounded the other way by 0.001. A shortage is rounded up.

@@ -30,8 +30,6 @@ pub fn rows<T: csv.Csv + Owned>(sheet: Sheet, text: Str) -> List<(Place, T)> {
     match e {
       csv.ParseError(broken) =>
         fail Place { sheet, line: broken.line }.mistake("{broken.kind.message()}")
-      csv.RecordError(cell) =>
-        fail Place { sheet, line: cell.line }.mistake("{cell.column}: {cell.message}")
       Mistake(mistake) => fail mistake
     }
   }
@@ -39,7 +37,7 @@ pub fn rows<T: csv.Csv + Owned>(sheet: Sheet, text: Str) -> List<(Place, T)> {
 
 fn read_rows<T: csv.Csv + Owned>(sheet: Sheet, text: Str) -> List<(Place, T)> {
   var reader = csv.named_reader(text, ',')
-  reader.rename_columns(name => unicode.trim(name).lower_ascii().replace(" ", "_"))
+  reader.rename_columns(name => as_seen(name).lower_ascii().replace(" ", "_"))
 
   // Without this, a file of one row and no headings would pass for an empty one.
   columns = csv.column_names<T>()
@@ -49,10 +47,32 @@ fn read_rows<T: csv.Csv + Owned>(sheet: Sheet, text: Str) -> List<(Place, T)> {
 
   var found = List<(Place, T)>()
   while reader.next() {
-    if reader.row.all(cell => cell.is_blank()) { continue }
-    cells = reader.decode<T>(csv.RecordOptions { trim_cells: true })
-    found.push((Place { sheet, line: reader.line }, cells))
+    cells = reader.row.map(cell => as_seen(cell))
+    if cells.all(cell => cell.is_empty()) { continue }
+    place = Place { sheet, line: reader.line }
+    found.push((place, decode<T>(place, reader.names, cells)))
   }
 
   found
+}
+
+// Drops what can't be seen, and leaves one plain space between words. Otherwise two names that look
+// alike would be two items.
+fn as_seen(cell: Str) -> Text {
+  var visible = ""
+  for char in cell.chars {
+    if not unicode.is_default_ignorable(char) { visible.push_char(char) }
+  }
+
+  unicode.words(visible).join(" ")
+}
+
+// The library only makes a record from a row that it has read, so this writes one for it.
+fn decode<T: csv.Csv + Owned>(place: Place, headings: [Text], cells: [Text]) -> T {
+  var text = ""
+  csv.add_exact_row(edit text, headings, ',')
+  csv.add_exact_row(edit text, cells, ',')
+  var reader = csv.named_reader(text, ',')
+  if not reader.next() { panic("a row was written") }
+  reader.decode<T>() catch cell { fail place.mistake("{cell.column}: {cell.message}") }
 }
