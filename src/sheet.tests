@@ -14,6 +14,14 @@ test "a spreadsheet's export is read, with each row's line" {
     == [(some(2), 21), (some(5), 19)]
 }
 
+test "other columns are ignored, even if two have the same heading" {
+  expect complaint("day_one,note,crew,{each("note", "Note")}\n2027-02-01,a,21,b\n") == "accepted"
+}
+
+test "an empty row is skipped, however many cells it has" {
+  expect complaint("day_one,crew\n2027-02-01,21\n{each(" ", ",,")}\n") == "accepted"
+}
+
 test complaint {
   "day_one,crew\n"                   => "accepted"
   ""                                 => "crew.csv: the first line needs the headings day_one,crew"
