@@ -30,3 +30,48 @@ test complaint {
   "day_one,crew\n2027-02-01,\n"      => "crew.csv, line 2: crew: is empty, but must be a whole number"
   "day_one,crew\n2027-02-01,1,500\n" => "crew.csv, line 2: a row has a different number of cells than the header"
 }
+
+type Few = Int where 0 <= it <= 3
+
+table Heading | typed: Str {
+  blank       | ""
+  note        | "note"
+  capital     | "Note"
+  dish        | "dish"
+}
+
+// A column that the program doesn't read, and how many columns come before it when it's added.
+data Extra { heading: Heading, at: Few }
+
+fn line_of(cells: [Text], extras: [Extra], cell_for: fn(Int) -> Text) -> Text {
+  var line = copy cells
+  for which, extra in extras { line.insert(min(extra.at, line.size), cell_for(which)) }
+  "{line.join(",")}\n"
+}
+
+fn headings_with(extras: [Extra]) -> Text {
+  line_of(["day_one", "crew"], extras, which => Text(extras[which].heading.typed))
+}
+
+// `commas` is for an empty row that comes before this one.
+data Entry { crew: u8, commas: Few? }
+
+test "every row is read, whatever other columns and empty rows are around it" (
+  drawn: [Extra?; 3],
+  entries: [Entry; 3],
+) {
+  extras = drawn.filter_map(extra => extra)
+  var text = headings_with(extras), expected = List<(Int?, u8)>()
+  for entry in entries {
+    if entry.commas is some(commas) { text.add(" {",".repeat(commas)}\n") }
+    text.add(line_of(["2027-02-01", "{entry.crew}"], extras, which => "{which}"))
+    expected.push((text.count("\n"), entry.crew))
+  }
+
+  expect rows<Sample>(:crew, text).map(((place, cells)) => (place.line, cells.crew)) == expected
+}
+
+test "a column that's read can't be there twice" {
+  expect complaint("day_one,crew,{each("crew", "Crew", "Day one")}\n")
+    == "crew.csv, line 1: two columns have the same name"
+}
