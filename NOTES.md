@@ -31,4 +31,5 @@
 - A pound is 453.59237 g, and an ounce is a weight. Leftovers are printed in kg, l, each or cans, and an item with no stock and no purchase is left out of them.
 - So that a row adds up, a figure may be rounded the other way by 0.001. A shortage is rounded up.
 - An amount has at most six decimals, and is at most a million kilos, litres, pieces or cans. A crew is at most 100,000. Portions and packs can't be 0.
-- The first mistake in the files stops the run, with its file and line, and no order is printed.
+- Empty rows are skipped, even above the headings. Every other row needs a cell for each column. Only the columns that are read need headings of their own.
+- The first mistake that's found in the files stops the run, with its file and line, and no order is printed.

@@ -26,34 +26,44 @@ pub fn Mistake.describe(self) -> Text { "{@place.describe()}: {@message}" }
 
 // Headings may be in any order and any case. Other columns and empty rows are skipped.
 pub fn rows<T: csv.Csv + Owned>(sheet: Sheet, text: Str) -> List<(Place, T)> {
-  read_rows<T>(sheet, text) catch e {
-    match e {
-      csv.ParseError(broken) =>
-        fail Place { sheet, line: broken.line }.mistake("{broken.kind.message()}")
-      Mistake(mistake) => fail mistake
-    }
-  }
-}
-
-fn read_rows<T: csv.Csv + Owned>(sheet: Sheet, text: Str) -> List<(Place, T)> {
-  var reader = csv.named_reader(text, ',')
-  reader.rename_columns(name => as_seen(name).lower_ascii().replace(" ", "_"))
+  all = filled_rows(sheet, text)
+  columns = csv.column_names<T>()
+  headings = all.first()?.cells.map(cell => cell.lower_ascii().replace(" ", "_")) else []
 
   // Without this, a file of one row and no headings would pass for an empty one.
-  columns = csv.column_names<T>()
-  if not columns.all(column => reader.names.has(column)) {
+  if not columns.all(column => headings.has(column)) {
     fail Place { sheet }.mistake("the first line needs the headings {columns.join(",")}")
   }
 
-  var found = List<(Place, T)>()
-  while reader.next() {
-    cells = reader.row.map(cell => as_seen(cell))
-    if cells.all(cell => cell.is_empty()) { continue }
-    place = Place { sheet, line: reader.line }
-    found.push((place, decode<T>(place, reader.names, cells)))
+  if columns.any(column => headings.count(heading => heading == column) > 1) {
+    fail all[0].place.mistake("two columns have the same name")
   }
 
-  found
+  positions = columns.map(column => headings.find(column) else panic("each column has a heading"))
+  all[1..].map(row => {
+    if row.cells.size != headings.size {
+      fail row.place.mistake("a row has a different number of cells than the header")
+    }
+
+    (row.place, decode<T>(row.place, columns, positions.map(at => row.cells[at])))
+  })
+}
+
+data Row { place: Place, cells: List<Text> }
+
+// Returns the rows that have anything in them. The first has the headings.
+fn filled_rows(sheet: Sheet, text: Str) -> List<Row> {
+  var reader = csv.reader(text, ','), found = List<Row>()
+  loop {
+    has_row = reader.next() catch broken {
+      fail Place { sheet, line: broken.line }.mistake("{broken.kind.message()}")
+    }
+
+    if not has_row { return found }
+    place = Place { sheet, line: reader.line }
+    cells = reader.row.map(cell => as_seen(cell))
+    if cells.any(cell => not cell.is_empty()) { found.push(Row { place, cells }) }
+  }
 }
 
 // Drops what can't be seen, and leaves one plain space between words. Otherwise two names that look
@@ -72,7 +82,7 @@ fn decode<T: csv.Csv + Owned>(place: Place, headings: [Text], cells: [Text]) -> 
   var text = ""
   csv.add_exact_row(edit text, headings, ',')
   csv.add_exact_row(edit text, cells, ',')
-  var reader = csv.named_reader(text, ',')
-  if not reader.next() { panic("a row was written") }
+  var reader = csv.named_reader(text, ',') catch _ { panic("no two fields share a name") }
+  _ = reader.next() catch _ { panic("there's a cell for each heading") }
   reader.decode<T>() catch cell { fail place.mistake("{cell.column}: {cell.message}") }
 }

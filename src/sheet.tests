@@ -71,6 +71,10 @@ test "every row is read, whatever other columns and empty rows are around it" (
   expect rows<Sample>(:crew, text).map(((place, cells)) => (place.line, cells.crew)) == expected
 }
 
+test "a row that has only a note isn't empty" {
+  expect complaint(",,\nday_one,crew,note\n,,two more\n").starts_with("crew.csv, line 3: day_one:")
+}
+
 test "a column that's read can't be there twice" {
   expect complaint("day_one,crew,{each("crew", "Crew", "Day one")}\n")
     == "crew.csv, line 1: two columns have the same name"
