@@ -136,3 +136,16 @@ test "files that look alike make the same voyage" (ways: [[Typing; 7]; 6]) {
   expect found == read_voyage(plain, schedule)
   expect found.items.map(item => item.name) == ["Snow peas", "Bok choy", "Snowpeas"]
 }
+
+// To CSV, all that's between the two marks is one cell, so the kale would never be ordered.
+test "ditto marks can't hide a row" {
+  ingredients = """
+    menu,day,dish,item,per_person
+    Lunch,1,Stir-fry,Beef,200 g
+    Lunch,1,",Kale,100 g
+    Lunch,1,",Peas,50 g
+    """
+
+  expect complaint(Texts { ..texts_of(), ingredients })
+    == "ingredients.csv, line 3: a \" mark joins this row to a later one. Remove it, or use one line"
+}
