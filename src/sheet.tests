@@ -79,3 +79,39 @@ test "a column that's read can't be there twice" {
   expect complaint("day_one,crew,{each("crew", "Crew", "Day one")}\n")
     == "crew.csv, line 1: two columns have the same name"
 }
+
+table Note | typed: Str {
+  blank    | ""
+  plain    | "stew"
+  ditto    | `"`
+  opening  | `"top shelf`
+  inches   | `6"`
+  quoted   | `"rice, jasmine"`
+}
+
+test "whatever is typed in the other columns, every row is read or the file is refused" (
+  extras: [Extra; 2],
+  column_count: Few,
+  notes: [[Note; 2]; 4],
+  has_cr: Bool,
+) {
+  columns = extras.first_items(column_count)
+  var text = headings_with(columns)
+  for crew, row in notes {
+    text.add(line_of(["2027-02-01", "{crew}"], columns, which => Text(row[which].typed)))
+  }
+
+  if has_cr { text = text.replace("\n", "\r\n") }
+  found = rows<Sample>(:crew, text) catch _ {
+    expect notes.any(row => row.any(note => note.typed.count(`"`) == 1))
+    return
+  }
+
+  expect found.map(((_, cells)) => Int(cells.crew)) == [0, 1, 2, 3]
+}
+
+test "a note may run over several lines, as a spreadsheet saves it" (extra: Extra) {
+  note = each("two\nlines", "one line\n", "Joining:\r\nTan, Lim, Raj, Wu", "a, b, c\nd, e, f")
+  text = headings_with([extra]) + line_of(["2027-02-01", "21"], [extra], _ => `"` + note + `"`)
+  expect complaint(text) == "accepted"
+}
