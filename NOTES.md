@@ -32,4 +32,5 @@
 - So that a row adds up, a figure may be rounded the other way by 0.001. A shortage is rounded up.
 - An amount has at most six decimals, and is at most a million kilos, litres, pieces or cans. A crew is at most 100,000. Portions and packs can't be 0.
 - Empty rows are skipped, even above the headings. Every other row needs a cell for each column. Only the columns that are read need headings of their own.
+- A quoted cell may run over several lines, but is refused if its first and last lines would each make a whole row. That's what ditto marks (") look like, and they would hide a row.
 - The first mistake that's found in the files stops the run, with its file and line, and no order is printed.

@@ -61,9 +61,21 @@ fn filled_rows(sheet: Sheet, text: Str) -> List<Row> {
 
     if not has_row { return found }
     place = Place { sheet, line: reader.line }
+    if joins_rows(reader.row) {
+      fail place.mistake("a \" mark joins this row to a later one. Remove it, or use one line")
+    }
+
     cells = reader.row.map(cell => as_seen(cell))
     if cells.any(cell => not cell.is_empty()) { found.push(Row { place, cells }) }
   }
+}
+
+// To CSV, all that's between two stray quotes, such as ditto marks, is one cell. Unlike a note of
+// several lines, that leaves a row whose first and last lines each have the commas of a whole row.
+fn joins_rows(cells: [Text]) -> Bool {
+  joined = cells.map(cell => if cell.has('\n') { cell[..] } else { "" }).join(",")
+  widths = joined.split('\n').map(line => line.count(",") + 1)
+  widths.size > 1 and widths.first() == cells.size and widths.last() == cells.size
 }
 
 // Drops what can't be seen, and leaves one plain space between words. Otherwise two names that look
