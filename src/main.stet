@@ -56,6 +56,10 @@ fn report_error(exit_code: u8, message: Str) -> u8 {
 }
 
 fn main() -> u8 {
+  // Once the options are read, there's a report or else exit code 2, so a mistake can't pass for a
+  // voyage that's supplied.
+  claim after cli.read(_) returned _ { result == 2 or report.write returned _ }
+
   // A voyage that was read gets its report.
   claim after input.read_voyage(_, _) returned trip { report.write(trip, _, _) returned _ }
 
