@@ -7,7 +7,7 @@ Turns a ship's rotating menus and changing crew into an order in suppliers' pack
 
 Meals are planned from `--depart` through `--arrive`, both included, and for `--reserve-days` more in case the ship is late. "Left" is what's still good after the last reserve day, and "Left if on time" is what's still good after the day of arrival. To see a day that cannot be supplied, try the example with `--arrive 2027-02-26`.
 
-It exits with 0 if every day is supplied, 1 if any is not (the order is still printed), 2 for a mistake in the options or the files, and 3 if the output couldn't be written.
+It exits with 0 if every day is supplied, 1 if any is not (the order is still printed), 2 for a mistake in the options or the files, and 3 if the output couldn't be written. A pipe that closes early, as with `| head`, ends it with 141.
 
 ## The files
 The folder holds six CSV files in UTF-8, as in [example/](example). Each needs its headings, even if it has no rows. Other columns, such as a dish or a note, are ignored. Dates are written as 2027-02-01.
@@ -34,12 +34,12 @@ These hold for any voyage, once it has been read from the files, and for any run
 - **Every item balances.** Stock plus purchases equals use plus spoilage plus leftovers. Purchases are whole packs, use is exactly what went into the meals, and leftovers are what's in date on the last day. The figures still add up after rounding, and each is within 0.001 of the exact amount, as is "Left if on time".
 - **The order is the right size.** More packs would change no meal, and fewer of any item would, whatever else is bought. That is with the meals planned a day at a time. It doesn't say that no cleverer plan could supply a day that's named (see [NOTES.md](NOTES.md)).
 - **The report's tables leave nothing out.** ORDER has a row for each item that the plan buys, with its supplier and its number of packs. CANNOT BE SUPPLIED has one for each dish that anyone goes without, with its date, menu, item and servings. LEFTOVERS has one for each item that was aboard or bought, with its figures. This stops at the rows: laying them out as text is only tested.
-- **A short day is never passed over.** Such days are counted exactly. Unless the command exits with 3, it has printed the report on the order that it chose, and it exits with 1 if there's such a day and with 0 if there's none.
+- **A short day is never passed over.** Such days are counted exactly. Unless the command exits with 3 or is cut off, as by a closed pipe, it has printed the report on the order that it chose, and it exits with 1 if there's such a day and with 0 if there's none. If it takes its options but can't read a voyage from the files, it exits with 2.
 
 The claims on `walk` in [src/plan.stet](src/plan.stet) state most of this, in the terms of [src/supply.stet](src/supply.stet). The order's size is `order_is_right_size` in [src/order.stet](src/order.stet).
 
 ## What's only tested
-- Reading the options and the files: that every row is counted, converting units, dating purchases, scaling substitutes, and refusing mistakes with exit code 2.
+- Reading the options and the files: that every row is counted, matching names, converting units, dating purchases, scaling substitutes, and finding mistakes.
 - The report's text: the summary, the SUBSTITUTIONS table, a shortage's amount and reason, how figures are spelled, the order of rows, and putting the rows and sections together.
 - That the command exits with 3 only if its output can't be written.
 
