@@ -4,7 +4,10 @@
 - **What arrives late?** "Delayed arrival" is read as the ship reaching its next supply port late, which the reserve days cover. The order itself is aboard before the first meal of the day of departure.
 - **Is food good on its date?** Yes, and not the day after. A catalog's shelf life counts the day of departure as its first day, which is the safer of the two readings.
 - **Should a substitute be used to save a pack?** No. The menu's own item is ordered for as long as it would be in date, even if most of the last pack will spoil. The spoilage is printed, so the desk can see it.
-- **Should food be held back for a later day?** No. The plan goes a day at a time, as a cook would. So an item that can't be bought may be used up as a substitute before the menu asks for it. The later day is then served from that item's own substitutes, or named.
+- **Should food be held back for another dish or a later day?** No. The plan goes a dish and a day at a time, so it can name a day that other choices would supply. Say that kale may be replaced by spinach or else peas, bok choy only by spinach, and that the spinach aboard can't be bought again. The kale dish eats the spinach, no peas are ordered, and the bok choy dish is named, even on the same day. Listing the peas first cures that. The alternative is to plan the voyage as a whole, which would sometimes go against the listed order of substitutes, or rule 5.
+- **Is a gap in one menu's cycle a mistake?** No, so that a menu can be a weekly barbecue. But if day 5 of a 7-day dinner menu is forgotten, nothing is ordered for it, and nothing is said so long as another menu has something that day. The alternative is to list such gaps in the report, or to refuse them.
+- **Is a name that matches nothing a mistake?** No, it's another item. Stock that's spelled "Bok choi" shows only as an unused row of the leftovers while "Bok choy" is ordered, and a misspelled substitute is passed over. The alternative is to list stock that no menu can use, and substitutes that are neither aboard nor sold.
+- **If the crew rises in port and then falls, does the rise last through the reserve?** No, it falls back, though not below the count of the last day at sea. The alternative is to feed the highest count so far.
 - **Which supplier, if several sell an item?** The spec has no prices to choose by, so the catalog has one pack for each item, and a second is refused.
 
 ## Rules that must always hold
@@ -26,6 +29,7 @@
 - Stock that expired before departure counts as stock and as spoilage.
 - An ingredient that is neither aboard nor in the catalog isn't refused. It's replaced, or its days are named.
 - A day for which no menu lists anything is named at the top of the report, and doesn't change the exit code. A menu with no ingredients at all is refused.
+- A file may be a link only to somewhere inside the folder, so a catalog that ships share has to be copied in.
 - A cell is read as it looks. Characters that can't be seen are dropped, and any run of spaces, tabs or line breaks is one space, or none at either end.
 - Names of items and menus match whatever their case, and are printed as they were first spelled, starting with the catalog.
 - A pound is 453.59237 g, and an ounce is a weight. Leftovers are printed in kg, l, each or cans, and an item with no stock and no purchase is left out of them.
