@@ -41,6 +41,47 @@ fn with_tool(scene: fn()) {
   scenarios.run(main, autostart: false, files: files, scene)
 }
 
+const example = embed "../example/"
+const example_voyage = "ship --depart 2027-02-01 --arrive 2027-02-19 --reserve-days 4"
+
+// Has the example of README.md, after the first text of each slip has become its second.
+fn with_example(slips: [(Str, Str)], scene: fn()) {
+  with_tool(() => {
+    for (name, contents) in example {
+      var text = Text(contents.utf8() else panic("the example is in UTF-8"))
+      for (meant, typed) in slips { text = text.replace(meant, typed) }
+      write_file("ship/{name}", text)
+    }
+
+    scene()
+  })
+}
+
+// Has a crew of 20, and these rows under the other files' headings.
+fn with_rows(rows: Rows, scene: fn()) {
+  with_tool(() => {
+    write_file("ship/crew.csv", "date,crew\n2027-02-01,20\n")
+    write_file("ship/menus.csv", "menu,cycle_days,day_one\n{rows.menus}")
+    write_file("ship/ingredients.csv", "menu,day,item,per_person\n{rows.ingredients}")
+    write_file("ship/stock.csv", "item,amount,use_by\n{rows.stock}")
+    write_file("ship/catalog.csv", "item,supplier,pack,contents,shelf_days\n{rows.catalog}")
+    write_file(
+      "ship/substitutes.csv",
+      "item,amount,substitute,substitute_amount\n{rows.substitutes}",
+    )
+
+    scene()
+  })
+}
+
+data Rows {
+  menus: Str = "Lunch,1,2027-02-01",
+  ingredients: Str = "Lunch,1,Rice,100 g",
+  stock: Str = "",
+  catalog: Str = "Rice,Grocer,sack,25 kg,none",
+  substitutes: Str = "",
+}
+
 // Worked by hand. There are 3 days of 10 people, and then 4 days of 12.
 // - Eggs: 156 are eaten. 40 of the 60 aboard are eaten in time, so 116 take 4 trays of 30.
 // - Beef, on days 2, 4 and 6: 34 half pounds, less 3 lb aboard, take 3 boxes of 5 lb.
@@ -123,6 +164,106 @@ test "a name is the same item, whatever is in it that can't be seen" with scenar
     report = run_command(week).stdout
     expect report.contains("Canned tomatoes  kg     4.000    0.000    3.840    0.000  0.160")
     expect not report.contains("Grocer")
+  })
+}
+
+test "a forgotten day is pointed out" with scenarios {
+  with_example([("Dinner,6,Rendang,Beef,8 oz\nDinner,6,Rendang,Rice,150 g\n", "")], () => {
+    expect run_command(example_voyage) == CommandResult {
+      stdout: """
+        Departs 2027-02-01, due 2027-02-19, with 4 reserve days.
+        Meals for a crew of 21 to 24, over 23 days.
+        Every day's menus are supplied.
+
+        TO CHECK
+        Dinner lists nothing for day 6 of its cycle.
+
+        ORDER
+        Supplier               Item             Packs  Pack
+        Jurong Cold Store      Beef                 3  box, 20 lb
+        Jurong Cold Store      Chicken              5  box, 40 lb
+        Jurong Cold Store      Frozen spinach       2  carton, 4 x 2.5 kg
+        Pasir Panjang Produce  Bok choy             2  crate, 5 kg
+        Pasir Panjang Produce  Cabbage              3  bag, 10 kg
+        Pasir Panjang Produce  Eggs                 5  case, 15 dozen
+        Pasir Panjang Produce  Milk                 3  crate, 6 x 2 l
+        Pasir Panjang Produce  Tomatoes             3  crate, 5 kg
+        Straits Dry Goods      Canned tomatoes      2  case, 24 x 400 g
+        Straits Dry Goods      Milk powder          2  tin, 2.5 kg
+        Straits Dry Goods      Oats                 2  bag, 10 lb
+        Straits Dry Goods      Rice                 3  sack, 25 kg
+        Straits Dry Goods      Sardines             4  case, 24 cans
+
+        SUBSTITUTIONS
+        Item      Replaced by      First       Last        Servings
+        Bok choy  Cabbage          2027-02-07  2027-02-13        93
+        Tomatoes  Canned tomatoes  2027-02-10  2027-02-23       240
+        Milk      Milk powder      2027-02-11  2027-02-23       150
+        Cabbage   Frozen spinach   2027-02-15  2027-02-22        63
+        Bok choy  Frozen spinach   2027-02-16  2027-02-22        84
+
+        LEFTOVERS after 2027-02-23 (stock + bought = used + spoiled + left)
+        Item             Unit    Stock   Bought     Used  Spoiled     Left  Left if on time
+        Beef             kg      9.979   27.216   30.958    0.000    6.237           11.000
+        Bok choy         kg      0.000   10.000    8.190    1.810    0.000            0.000
+        Cabbage          kg      0.000   30.000   25.380    4.620    0.000            0.000
+        Canned tomatoes  kg      0.000   19.200   17.904    0.000    1.296            4.992
+        Chicken          kg      0.000   90.718   88.791    0.000    1.927           17.406
+        Eggs             each  180.000  900.000  858.000   57.000  165.000          270.000
+        Frozen spinach   kg      0.000   20.000   14.112    0.000    5.888           12.062
+        Milk             l       6.000   36.000   27.750   14.250    0.000            0.000
+        Milk powder      kg      0.000    5.000    4.875    0.000    0.125            1.490
+        Oats             kg      8.000    9.072   14.798    0.000    2.274            4.655
+        Rice             kg     18.000   75.000   85.500    0.000    7.500           20.100
+        Sardines         cans   14.000   96.000   87.000    0.000   23.000           44.000
+        Tomatoes         kg      0.000   15.000   14.100    0.900    0.000            0.000
+
+        """,
+    }
+  })
+}
+
+test "each menu's gaps have one line, in the order of menus.csv" with scenarios {
+  rows = Rows {
+    menus: "Lunch,3,2027-02-01\nBarbecue,7,2027-02-01",
+    ingredients: "Barbecue,5,Beef,250 g\nLunch,1,Rice,100 g\nLunch,2,Rice,100 g",
+    catalog: "Rice,Grocer,sack,25 kg,none\nBeef,Butcher,box,10 kg,180",
+  }
+
+  with_rows(rows, () => {
+    result = run_command("ship --depart 2027-02-01 --arrive 2027-02-07 --reserve-days 1")
+    expect result == CommandResult {
+      stdout: """
+        Departs 2027-02-01, due 2027-02-07, with 1 reserve day.
+        Meals for a crew of 20, over 8 days.
+        No menu lists anything for 2027-02-03.
+        No menu lists anything for 2027-02-06.
+        Every day's menus are supplied.
+
+        TO CHECK
+        Lunch lists nothing for day 3 of its cycle.
+        Barbecue lists nothing for days 1 to 4, 6, 7 of its cycle.
+
+        ORDER
+        Supplier  Item  Packs  Pack
+        Butcher   Beef      1  box, 10 kg
+        Grocer    Rice      1  sack, 25 kg
+
+        LEFTOVERS after 2027-02-08 (stock + bought = used + spoiled + left)
+        Item  Unit  Stock  Bought    Used  Spoiled    Left  Left if on time
+        Beef  kg    0.000  10.000   5.000    0.000   5.000            5.000
+        Rice  kg    0.000  25.000  12.000    0.000  13.000           15.000
+
+        """,
+    }
+  })
+}
+
+test "only the days that come up are gaps, however long the cycle is" with scenarios {
+  with_rows(Rows { menus: "Lunch,9223372036854775807,2027-02-04" }, () => {
+    expect run_command(week).stdout.contains(
+      "\nLunch lists nothing for days 2 to 4, 9223372036854775805 to 9223372036854775807 of its"
+    )
   })
 }
 
