@@ -3,6 +3,8 @@
 // Nothing here calls the program's functions. Each cell has few values, so that rows often repeat.
 import time
 import ./amounts { Measure }
+import ./checklist
+import ./input { Texts }
 import ./locker { Lot }
 import ./model { Outcome }
 import ./plan { Packs }
@@ -93,8 +95,7 @@ pub fn Desk.options(self) -> Text {
   "--depart {date(1)} --arrive {date(1 + @days_at_sea)} --reserve-days {@reserve_days}"
 }
 
-// Returns each file's name and text.
-pub fn Desk.files(self) -> List<(Text, Text)> {
+fn Desk.texts(self) -> Texts {
   var crew = "date,crew\n"
   for count in @crew() { crew.add("{date(count.since)},{count.crew}\n") }
 
@@ -125,13 +126,19 @@ pub fn Desk.files(self) -> List<(Text, Text)> {
     substitutes.add("{row.substitute.title},{row.substitute.cell(row.units * row.times)}\n")
   }
 
+  Texts { crew, menus, ingredients, stock, catalog, substitutes }
+}
+
+// Returns each file's name and text.
+pub fn Desk.files(self) -> List<(Text, Text)> {
+  texts = @texts()
   [
-    ("crew.csv", crew),
-    ("menus.csv", menus),
-    ("ingredients.csv", ingredients),
-    ("stock.csv", stock),
-    ("catalog.csv", catalog),
-    ("substitutes.csv", substitutes),
+    ("crew.csv", texts.crew),
+    ("menus.csv", texts.menus),
+    ("ingredients.csv", texts.ingredients),
+    ("stock.csv", texts.stock),
+    ("catalog.csv", texts.catalog),
+    ("substitutes.csv", texts.substitutes),
   ]
 }
 
@@ -210,11 +217,13 @@ fn dishes(voyage: Voyage, outcome: Outcome) -> List<Dish> {
 }
 
 // Returns the exit code and the report's lines.
-pub fn expected(voyage: Voyage, packs: [Packs]) -> (Int, List<Text>) {
+pub fn Desk.expected(self, packs: [Packs]) -> (Int, List<Text>) {
+  voyage = @voyage()
   outcome = model.model(voyage, packs)
   served = dishes(voyage, outcome)
   short = served.filter(dish => dish.plates.any(plate => plate is none))
   lines = summary(voyage, served, Set.of(short.map(dish => dish.day)).size)
+    + checklist.expected(@texts(), date(1), date(voyage.schedule.last_day))
     + shortages(voyage, short)
     + order(voyage, packs)
     + substitutions(served)

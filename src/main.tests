@@ -275,7 +275,7 @@ test "the printed order is the right size, and the rest of the report follows fr
     lines = desk.lines_of(result.stdout)
     packs = desk.ordered_packs(lines)
     expect result.stderr == ""
-    expect (result.exit_code, lines) == desk.expected(given.voyage(), packs)
+    expect (result.exit_code, lines) == given.expected(packs)
 
     // Three people can't eat more than 4 units of 8 dishes on 7 days.
     model.expect_right_size(given.voyage(), packs, plenty: 672)

@@ -1,0 +1,92 @@
+// Works out from the files' own text what TO CHECK should say, and makes up files with many slips.
+//
+// The model is written from the rules, and calls none of the program's functions.
+import time
+import ./input { Texts }
+import ./order
+import ./plan
+import ./report
+import ./voyage { Schedule }
+
+// The cells below the headings. No made-up file has a quote.
+fn rows_of(file: Str) -> List<List<Text>> {
+  file.lines()[1..].map(line => line.split(',').map(cell => Text(cell)))
+}
+
+// A day is hidden in a range if it's between two others. The next one that's shown ends the range.
+fn spelled(days: [Int]) -> Text {
+  var text = if days.size == 1 { "day" } else { "days" }
+  for day in days {
+    if days.has(day - 1) and days.has(day + 1) { continue }
+    ends_range = days.has(day - 1) and days.has(day - 2)
+    text.add(if day == days[0] { " {day}" } else if ends_range { " to {day}" } else { ", {day}" })
+  }
+
+  text
+}
+
+fn gap_lines(texts: Texts, first_day: Int, last_day: Int) -> List<Text> {
+  rows_of(texts.menus).filter_map(menu => {
+    cycle_days = menu[1].to_int() else panic("a cycle is a number")
+    day_one = time.Date.parse(menu[2])?.day_number() else panic("day one is a date")
+    dates = List.filled_by(last_day - first_day + 1, offset => first_day + offset)
+    gaps = List.filled_by(cycle_days, at => at + 1).filter(day => {
+      dates.any(date => (day_one + day - 1 - date) % cycle_days == 0)
+        and rows_of(texts.ingredients).all(row => row[0] != menu[0] or row[1] != "{day}")
+    })
+
+    if gaps.is_empty() { return none }
+    "{menu[0]} lists nothing for {spelled(gaps)} of its cycle."
+  })
+}
+
+// Returns the section's lines, from the blank one above its title.
+pub fn expected(texts: Texts, departure: time.Date, last_day: time.Date) -> List<Text> {
+  lines = gap_lines(texts, departure.day_number(), last_day.day_number())
+  if lines.is_empty() { [] } else { ["", "TO CHECK"] + lines }
+}
+
+type Date = Int where 0 <= it <= 12
+type CycleDay = Int where 1 <= it <= 12
+type Count = Int where 0 <= it <= 1
+
+fn date(day: Int) -> time.Date { time.Date.from_day_number(day) }
+
+data MenuRows { cycle_days: CycleDay, day_one: Date, days: [CycleDay; 3] }
+
+// The ship departs on day 5.
+data Draft { days_at_sea: Date, reserve_days: Date, crew: Count, menus: [MenuRows; 3] }
+
+const menu_names: List<Text> = ["Lunch", "Barbecue", "Dinner"]
+
+fn Draft.texts(self) -> Texts {
+  var menus = "menu,cycle_days,day_one\n", ingredients = "menu,day,item,per_person\n"
+  for at, menu in @menus {
+    menus.add("{menu_names[at]},{menu.cycle_days},{date(menu.day_one)}\n")
+
+    // The program refuses a day that's past the cycle's end.
+    for day in menu.days {
+      ingredients.add("{menu_names[at]},{min(day, menu.cycle_days)},Rice,1 kg\n")
+    }
+  }
+
+  Texts {
+    crew: "date,crew\n{date(5)},{@crew}\n",
+    menus,
+    ingredients,
+    stock: "item,amount,use_by\n",
+    catalog: "item,supplier,pack,contents,shelf_days\nRice,Grocer,sack,5 kg,3\n",
+    substitutes: "item,amount,substitute,substitute_amount\n",
+  }
+}
+
+test "every slip is pointed out once, and nothing else is" (draft: Draft) {
+  arrival = 5 + draft.days_at_sea
+  last_day = arrival + draft.reserve_days
+  trip = input.read_voyage(draft.texts(), Schedule { departure: 5, arrival, last_day })
+  packs = order.choose_packs(trip)
+  sections = report.write(trip, packs, plan.walk(trip, packs)).split_text("\n\n").list()
+  printed = sections.filter(section => section.starts_with("TO CHECK"))
+  expect printed.flat_map(section => "\n{section}".lines().map(line => Text(line)))
+    == expected(draft.texts(), date(5), date(last_day))
+}
