@@ -5,7 +5,6 @@
 - **Is food good on its date?** Yes, and not the day after. A catalog's shelf life counts the day of departure as its first day, which is the safer of the two readings.
 - **Should a substitute be used to save a pack?** No. The menu's own item is ordered for as long as it would be in date, even if most of the last pack will spoil. The spoilage is printed, so the desk can see it.
 - **Should food be held back for another dish or a later day?** No. The plan goes a dish and a day at a time, so it can name a day that other choices would supply. Say that kale may be replaced by spinach or else peas, bok choy only by spinach, and that the spinach aboard can't be bought again. The kale dish eats the spinach, no peas are ordered, and the bok choy dish is named, even on the same day. Listing the peas first cures that. The alternative is to plan the voyage as a whole, which would sometimes go against the listed order of substitutes, or rule 5.
-- **Is a gap in one menu's cycle a mistake?** No, so that a menu can be a weekly barbecue. But if day 5 of a 7-day dinner menu is forgotten, nothing is ordered for it, and nothing is said so long as another menu has something that day. The alternative is to list such gaps in the report, or to refuse them.
 - **Is a name that matches nothing a mistake?** No, it's another item. Stock that's spelled "Bok choi" shows only as an unused row of the leftovers while "Bok choy" is ordered, and a misspelled substitute is passed over. The alternative is to list stock that no menu can use, and substitutes that are neither aboard nor sold.
 - **If the crew rises in port and then falls, does the rise last through the reserve?** No, it falls back, though not below the count of the last day at sea. The alternative is to feed the highest count so far.
 - **Which supplier, if several sell an item?** The spec has no prices to choose by, so the catalog has one pack for each item, and a second is refused.
@@ -17,6 +16,8 @@
 4. Everyone aboard gets everything on each day's menus, or a listed substitute, or else that day is named.
 5. A substitute is served only when there isn't a serving of the menu's own item in date.
 6. The order is in whole packs. More packs would change no meal, and one pack fewer would.
+7. TO CHECK points out every gap in a cycle once, and nothing else.
+8. TO CHECK changes no meal, no pack, no other line of the report and no exit code.
 
 ## Other rules
 - Every menu feeds the whole crew, and an ingredient that's listed twice for a day is served twice.

@@ -6,12 +6,14 @@ import ./figures
 import ./galley { Meal, unfed }
 import ./locker { Day }
 import ./plan { Account, Packs, Plan }
+import ./slips
 import ./supply { bought }
-import ./voyage { Item, Voyage }
+import ./voyage { DayCount, Item, Menu, Schedule, Voyage }
 
 pub fn write(voyage: Voyage, packs: [Packs], walked: Plan) -> Text {
   sections = [
     summary(voyage, walked),
+    to_check(voyage),
     shortages(voyage, walked),
     order(voyage.items, packs),
     substitutions(voyage.items, walked),
@@ -41,6 +43,41 @@ fn summary(voyage: Voyage, walked: Plan) -> Text {
   short = walked.short_day_count()
   if short == 0 { return text + "Every day's menus are supplied.\n" }
   text + "{short.with_noun("day", "days")} cannot be supplied.\n"
+}
+
+fn to_check(voyage: Voyage) -> Text {
+  lines = voyage.menus.filter_map(menu => gap_line(menu, voyage.schedule))
+  if lines.is_empty() { return "" }
+
+  // As a table of one column, it has a name's control characters replaced, as the others do.
+  "TO CHECK\n{unicode.format_table(lines.map(line => [line]), [])}"
+}
+
+fn gap_line(menu: Menu, schedule: Schedule) -> Text? {
+  gaps = slips.gaps(menu, schedule)
+  if gaps.is_empty() { return none }
+  noun = if gaps.size == 1 { "day" } else { "days" }
+  "{menu.name} lists nothing for {noun} {with_ranges(gaps)} of its cycle."
+}
+
+// Lists rising days, with three or more in a row as a range, as in "1 to 4, 6, 7".
+fn with_ranges(days: [DayCount]) -> Text {
+  var runs = List<(DayCount, DayCount)>()
+  for day in days {
+    if edit runs.last() is some(run) and run.1 == day - 1 {
+      run.1 = day
+    } else {
+      runs.push((day, day))
+    }
+  }
+
+  parts = runs.map(((first, last)) => match last - first {
+    0 => "{first}"
+    1 => "{first}, {last}"
+    else => "{first} to {last}"
+  })
+
+  parts.join(", ")
 }
 
 fn shortages(voyage: Voyage, walked: Plan) -> Text {

@@ -81,7 +81,7 @@ pub fn Menu.cycle_day_on(self, day: Day) -> DayCount {
 }
 
 // A menu's ingredients for a day, each as often as it's listed.
-spec fn due_on(menu: Menu, day: Day) -> [Ingredient] {
+pub spec fn due_on(menu: Menu, day: Day) -> [Ingredient] {
   menu.ingredients.filter(ingredient => {
     ingredient.cycle_day == (day - menu.day_one).floor_mod(menu.cycle_days) + 1
   })
