@@ -40,9 +40,34 @@ fn gap_lines(texts: Texts, first_day: Int, last_day: Int) -> List<Text> {
   })
 }
 
+fn key(name: Str) -> Text { name.lower_ascii() }
+
+fn has_name(names: [Text], name: Str) -> Bool { names.any(other => key(other) == key(name)) }
+
+fn name_lines(texts: Texts) -> List<Text> {
+  sold = rows_of(texts.catalog).map(row => row[0])
+  stocked = rows_of(texts.stock).map(row => row[0])
+  pairs = rows_of(texts.substitutes)
+  wanted = rows_of(texts.ingredients).map(row => row[2])
+  asked = pairs.flat_map(row => [row[0], row[2]]) + wanted
+  usable = wanted + pairs.filter(row => has_name(wanted, row[0])).map(row => row[2])
+
+  // Each name, as it was first spelled.
+  var names = List<Text>()
+  for name in sold + stocked + asked {
+    if not has_name(names, name) { names.push(name) }
+  }
+
+  names.sort_by(name => key(name))
+  unknown = names.filter(name => has_name(asked, name) and not has_name(sold + stocked, name))
+  unusable = names.filter(name => has_name(stocked, name) and not has_name(usable, name))
+  unknown.map(name => "{name} is in neither stock.csv nor catalog.csv.")
+    + unusable.map(name => "{name} is in stock.csv, but no menu can use it.")
+}
+
 // Returns the section's lines, from the blank one above its title.
 pub fn expected(texts: Texts, departure: time.Date, last_day: time.Date) -> List<Text> {
-  lines = gap_lines(texts, departure.day_number(), last_day.day_number())
+  lines = gap_lines(texts, departure.day_number(), last_day.day_number()) + name_lines(texts)
   if lines.is_empty() { [] } else { ["", "TO CHECK"] + lines }
 }
 
@@ -52,32 +77,60 @@ type Count = Int where 0 <= it <= 1
 
 fn date(day: Int) -> time.Date { time.Date.from_day_number(day) }
 
-data MenuRows { cycle_days: CycleDay, day_one: Date, days: [CycleDay; 3] }
+// There are enough foods for some to be left out of a file, and few enough for files to share them.
+type Food = rice | oats | oat | kale | peas | beef | salt | duck
+
+data Name { food: Food, is_upper: Bool }
+
+fn Name.cell(self) -> Text {
+  if @is_upper { @food.name.upper_ascii() } else { @food.name }
+}
+
+data MenuRows { cycle_days: CycleDay, day_one: Date, ingredients: [(CycleDay, Name); 3] }
+data StockRow { name: Name, kilos: Count, use_by: Date }
 
 // The ship departs on day 5.
-data Draft { days_at_sea: Date, reserve_days: Date, crew: Count, menus: [MenuRows; 3] }
+data Draft {
+  days_at_sea: Date,
+  reserve_days: Date,
+  crew: Count,
+  menus: [MenuRows; 3],
+  stock: [StockRow?; 6],
+  catalog: [Name?; 4],
+  substitutes: [(Name, Name); 6],
+}
 
 const menu_names: List<Text> = ["Lunch", "Barbecue", "Dinner"]
 
+// The program refuses a day past the cycle's end, a second pack of an item, an item as its own
+// substitute, and a pair that's listed twice.
 fn Draft.texts(self) -> Texts {
   var menus = "menu,cycle_days,day_one\n", ingredients = "menu,day,item,per_person\n"
   for at, menu in @menus {
     menus.add("{menu_names[at]},{menu.cycle_days},{date(menu.day_one)}\n")
-
-    // The program refuses a day that's past the cycle's end.
-    for day in menu.days {
-      ingredients.add("{menu_names[at]},{min(day, menu.cycle_days)},Rice,1 kg\n")
+    for (day, name) in menu.ingredients {
+      ingredients.add("{menu_names[at]},{min(day, menu.cycle_days)},{name.cell()},1 kg\n")
     }
   }
 
-  Texts {
-    crew: "date,crew\n{date(5)},{@crew}\n",
-    menus,
-    ingredients,
-    stock: "item,amount,use_by\n",
-    catalog: "item,supplier,pack,contents,shelf_days\nRice,Grocer,sack,5 kg,3\n",
-    substitutes: "item,amount,substitute,substitute_amount\n",
+  var stock = "item,amount,use_by\n"
+  for row in @stock.filter_map(row => row) {
+    stock.add("{row.name.cell()},{row.kilos} kg,{date(row.use_by)}\n")
   }
+
+  var catalog = "item,supplier,pack,contents,shelf_days\n", sold = Set<Food>()
+  for name in @catalog.filter_map(name => name) {
+    if sold.add(name.food) { catalog.add("{name.cell()},Grocer,sack,5 kg,3\n") }
+  }
+
+  var substitutes = "item,amount,substitute,substitute_amount\n", pairs = Set<(Food, Food)>()
+  for (name, instead) in @substitutes {
+    if name.food != instead.food and pairs.add((name.food, instead.food)) {
+      substitutes.add("{name.cell()},1 kg,{instead.cell()},1 kg\n")
+    }
+  }
+
+  Texts { crew: "date,crew\n{date(5)},{@crew}\n", menus, ingredients, stock, catalog, substitutes }
 }
 
 test "every slip is pointed out once, and nothing else is" (draft: Draft) {
