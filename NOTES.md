@@ -5,7 +5,6 @@
 - **Is food good on its date?** Yes, and not the day after. A catalog's shelf life counts the day of departure as its first day, which is the safer of the two readings.
 - **Should a substitute be used to save a pack?** No. The menu's own item is ordered for as long as it would be in date, even if most of the last pack will spoil. The spoilage is printed, so the desk can see it.
 - **Should food be held back for another dish or a later day?** No. The plan goes a dish and a day at a time, so it can name a day that other choices would supply. Say that kale may be replaced by spinach or else peas, bok choy only by spinach, and that the spinach aboard can't be bought again. The kale dish eats the spinach, no peas are ordered, and the bok choy dish is named, even on the same day. Listing the peas first cures that. The alternative is to plan the voyage as a whole, which would sometimes go against the listed order of substitutes, or rule 5.
-- **Is a name that matches nothing a mistake?** No, it's another item. Stock that's spelled "Bok choi" shows only as an unused row of the leftovers while "Bok choy" is ordered, and a misspelled substitute is passed over. The alternative is to list stock that no menu can use, and substitutes that are neither aboard nor sold.
 - **If the crew rises in port and then falls, does the rise last through the reserve?** No, it falls back, though not below the count of the last day at sea. The alternative is to feed the highest count so far.
 - **Which supplier, if several sell an item?** The spec has no prices to choose by, so the catalog has one pack for each item, and a second is refused.
 
@@ -16,7 +15,7 @@
 4. Everyone aboard gets everything on each day's menus, or a listed substitute, or else that day is named.
 5. A substitute is served only when there isn't a serving of the menu's own item in date.
 6. The order is in whole packs. More packs would change no meal, and one pack fewer would.
-7. TO CHECK points out every gap in a cycle once, and nothing else.
+7. TO CHECK points out every gap in a cycle, every name that's in neither the stock nor the catalog, and all stock that no menu can use. It gives each once, and nothing else.
 8. TO CHECK changes no meal, no pack, no other line of the report and no exit code.
 
 ## Other rules
@@ -28,7 +27,7 @@
 - The first listed substitute is ordered even if a later one is aboard. A substitute's own substitutes aren't followed.
 - A short-lived item is ordered if eating it early saves longer-lived stock for days that would otherwise lack it.
 - Stock that expired before departure counts as stock and as spoilage.
-- An ingredient that is neither aboard nor in the catalog isn't refused. It's replaced, or its days are named.
+- An ingredient that is neither aboard nor in the catalog is replaced, or its days are named.
 - A day for which no menu lists anything is named at the top of the report, and doesn't change the exit code. A menu with no ingredients at all is refused.
 - A file may be a link only to somewhere inside the folder, so a catalog that ships share has to be copied in.
 - A cell is read as it looks. Characters that can't be seen are dropped, and any run of spaces, tabs or line breaks is one space, or none at either end.

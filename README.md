@@ -29,6 +29,10 @@ Amounts are written as `150 g`, `2.5 kg`, `8 oz`, `50 lb`, `250 ml`, `2 l`, `3 e
 Below its summary, the report points out what looks like a slip in the files, if anything does. It may be meant, as with a weekly barbecue, so it's never refused, and it changes neither the order nor the exit code.
 
 - `Barbecue lists nothing for days 1 to 4, 6, 7 of its cycle.` Each menu with gaps has one line, in the order of menus.csv. Only the cycle days that come up from departure through the last reserve day count, whatever the crew.
+- `Tomatoes is in neither stock.csv nor catalog.csv.` This is for a name in ingredients.csv, or in either name column of substitutes.csv.
+- `Oat is in stock.csv, but no menu can use it.` It's neither an ingredient nor a listed substitute for one. A substitute's own substitutes don't count.
+
+The lines come in that order, and names are sorted as in LEFTOVERS. For the names, a row counts whatever its amount or date, and an ingredient counts even if its day doesn't come up. A catalog item that no menu uses gets no line.
 
 ## What's proved
 These hold for any voyage, once it has been read from the files, and for any run that ends.
@@ -39,17 +43,17 @@ These hold for any voyage, once it has been read from the files, and for any run
 - **Every item balances.** Stock plus purchases equals use plus spoilage plus leftovers. Purchases are whole packs, use is exactly what went into the meals, and leftovers are what's in date on the last day. The figures still add up after rounding, and each is within 0.001 of the exact amount, as is "Left if on time".
 - **The order is the right size.** More packs would change no meal, and fewer of any item would, whatever else is bought. That is with the meals planned a day at a time. It doesn't say that no cleverer plan could supply a day that's named (see [NOTES.md](NOTES.md)).
 - **The report's tables leave nothing out.** ORDER has a row for each item that the plan buys, with its supplier and its number of packs. CANNOT BE SUPPLIED has one for each dish that anyone goes without, with its date, menu, item and servings. LEFTOVERS has one for each item that was aboard or bought, with its figures. This stops at the rows: laying them out as text is only tested.
-- **Every gap in a menu's cycle is found.** A cycle day is found if it comes up on the voyage with nothing listed, and only then. Each is found once, and they're in rising order. Putting them into TO CHECK is only tested.
+- **Every gap and odd name is found once, and nothing else is.** Those are a menu's cycle days that come up with nothing listed, in rising order, the items with no stock row and no catalog row, and the items with a stock row that no menu can use. This stops at the lists: matching the names beforehand, and putting the lists into TO CHECK, are only tested.
 - **A short day is never passed over.** Such days are counted exactly. Unless the command exits with 3 or is cut off, as by a closed pipe, it has printed the report on the order that it chose, and it exits with 1 if there's such a day and with 0 if there's none. If it takes its options but can't read a voyage from the files, it exits with 2.
 
 The claims on `walk` in [src/plan.stet](src/plan.stet) state most of this, in the terms of [src/supply.stet](src/supply.stet). The order's size is `order_is_right_size` in [src/order.stet](src/order.stet).
 
 ## What's only tested
 - Reading the options and the files: that every row is counted, matching names, converting units, dating purchases, scaling substitutes, and finding mistakes.
-- The report's text: the summary, TO CHECK's sentences and ranges, the SUBSTITUTIONS table, a shortage's amount and reason, how figures are spelled, the order of rows, and putting the rows and sections together.
+- The report's text: the summary, TO CHECK's sentences and ranges and that it changes no other line, the SUBSTITUTIONS table, a shortage's amount and reason, how figures are spelled, the order of rows, and putting the rows and sections together.
 - That the command exits with 3 only if its output can't be written.
 
-Besides the worked examples, one test runs the command on generated files, reads the packs from the printed order, and compares the whole report and the exit code with a slow model's. Those voyages have three items and last up to a week. [test/large.sh](test/large.sh) runs a year with 3,000 items, and the largest amounts.
+Besides the worked examples, one test runs the command on generated files, reads the packs from the printed order, and compares the whole report and the exit code with a slow model's. Those voyages have three items and last up to a week. Another compares TO CHECK with a model that reads the files' own text, on longer cycles and more names. [test/large.sh](test/large.sh) runs a year with 3,000 items, and the largest amounts.
 
 ## What's checked at run time
 Arithmetic is checked for overflow, and positions in lists for their range. A run that fails such a check stops without printing an order. That this never happens is only tested.

@@ -46,7 +46,12 @@ fn summary(voyage: Voyage, walked: Plan) -> Text {
 }
 
 fn to_check(voyage: Voyage) -> Text {
+  unknown = sorted_names(voyage.items, slips.unknown_items(voyage))
+  unusable = sorted_names(voyage.items, slips.unusable_stock(voyage))
   lines = voyage.menus.filter_map(menu => gap_line(menu, voyage.schedule))
+    + unknown.map(name => "{name} is in neither stock.csv nor catalog.csv.")
+    + unusable.map(name => "{name} is in stock.csv, but no menu can use it.")
+
   if lines.is_empty() { return "" }
 
   // As a table of one column, it has a name's control characters replaced, as the others do.
@@ -78,6 +83,10 @@ fn with_ranges(days: [DayCount]) -> Text {
   })
 
   parts.join(", ")
+}
+
+fn sorted_names(items: [Item], positions: [Size]) -> List<Text> {
+  positions.map(at => items[at].name).sorted_by(name => unicode.name_key(name))
 }
 
 fn shortages(voyage: Voyage, walked: Plan) -> Text {
