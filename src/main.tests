@@ -448,6 +448,43 @@ test "a voyage can be one day long" with scenarios {
   })
 }
 
+test "a voyage can be 1,000 days long" with scenarios {
+  with_rows(Rows {}, () => {
+    result = run_command("ship --depart 2027-02-01 --arrive 2029-10-23 --reserve-days 4")
+    expect result == CommandResult {
+      stdout: """
+        Departs 2027-02-01, due 2029-10-23, with 4 reserve days.
+        Meals for a crew of 20, over 1,000 days.
+        Every day's menus are supplied.
+
+        ORDER
+        Supplier  Item  Packs  Pack
+        Grocer    Rice     80  sack, 25 kg
+
+        LEFTOVERS after 2029-10-27 (stock + bought = used + spoiled + left)
+        Item  Unit  Stock    Bought      Used  Spoiled   Left  Left if on time
+        Rice  kg    0.000  2000.000  2000.000    0.000  0.000            8.000
+
+        """,
+    }
+  })
+}
+
+// There's no such folder as boat, so the length is refused before any file is read.
+test "a longer voyage gives 2, and no order" with scenarios {
+  dates = each(
+    "2029-10-23 --reserve-days 5",
+    "2207-02-19 --reserve-days 4",
+    "9027-02-19 --reserve-days 4",
+  )
+  folder = each("ship", "boat")
+  with_rows(Rows {}, () => {
+    result = run_command("{folder} --depart 2027-02-01 --arrive {dates}")
+    expect (result.exit_code, result.stdout) == (2, "")
+    expect result.stderr.contains("at most 1,000 days")
+  })
+}
+
 test "a mistake in a file gives 2, and no order" with scenarios {
   with_tool(() => {
     expect run_command(week.replace("ship", "boat")) == CommandResult {
