@@ -29,12 +29,19 @@ Options is cli.Cli {
 }
 
 fn Options.schedule(self) -> Schedule? {
+  // Whatever a Schedule can't hold was refused with the options.
+  claim never panics
+
   last_day = try @arrive.plus_days(@reserve_days)
   Schedule {
     departure: @depart.day_number(),
     arrival: @arrive.day_number(),
     last_day: last_day.day_number(),
   }
+}
+
+spec fn days_asked(options: Options) -> Int {
+  options.arrive.day_number() - options.depart.day_number() + 1 + options.reserve_days
 }
 
 fn read_sheet(folder: Path, wanted: Sheet) -> Text { io.read_text("{folder}/{wanted.file_name}") }
@@ -59,6 +66,11 @@ fn main() -> u8 {
   // Once the options are read, there's a report or else exit code 2, so a mistake can't pass for a
   // voyage that's supplied.
   claim after cli.read(_) returned _ { result == 2 or report.write returned _ }
+
+  // A voyage of more than 1,000 days is refused before any file is read.
+  claim before read_texts(_) {
+    any cli.read<Options>(_) returned options { days_asked(options) <= 1000 }
+  }
 
   // A voyage that was read gets its report.
   claim after input.read_voyage(_, _) returned trip { report.write(trip, _, _) returned _ }

@@ -8,9 +8,12 @@ pub type Headcount = Int where 0 <= it <= 100_000, "must be 0 to 100000"
 pub type DayCount = Int where it >= 1, "must be at least 1"
 pub type PositiveAmount = Amount where it > 0
 
+// This counts the day of departure and the last reserve day.
+pub const max_voyage_days = 1000
+
 // Meals are planned from `departure` through `last_day`. The days after `arrival` are the reserve.
 pub data Schedule { departure: time.DayNumber, arrival: time.DayNumber, last_day: time.DayNumber }
-  where departure <= arrival <= last_day
+  where departure <= arrival <= last_day and last_day - departure < max_voyage_days
 
 // The count holds from its day until the next one's.
 pub data CrewCount { since: Day, crew: Headcount }
