@@ -17,6 +17,7 @@
 6. The order is in whole packs. More packs would change no meal, and one pack fewer would.
 7. TO CHECK points out every gap in a cycle, every name that's in neither the stock nor the catalog, and all stock that no menu can use. It gives each once, and nothing else.
 8. TO CHECK changes no meal, no pack, no other line of the report and no exit code.
+9. A voyage has at most 1,000 days, from departure through the last reserve day. A longer one is refused before any file is read.
 
 ## Other rules
 - Every menu feeds the whole crew, and an ingredient that's listed twice for a day is served twice.

@@ -5,7 +5,7 @@ Turns a ship's rotating menus and changing crew into an order in suppliers' pack
     stet build
     tmp/main example --depart 2027-02-01 --arrive 2027-02-19 --reserve-days 4
 
-Meals are planned from `--depart` through `--arrive`, both included, and for `--reserve-days` more in case the ship is late. "Left" is what's still good after the last reserve day, and "Left if on time" is what's still good after the day of arrival. To see a day that cannot be supplied, try the example with `--arrive 2027-02-26`.
+Meals are planned from `--depart` through `--arrive`, both included, and for `--reserve-days` more in case the ship is late. In all, a voyage has at most 1,000 days, and a longer one is a mistake in the options. "Left" is what's still good after the last reserve day, and "Left if on time" is what's still good after the day of arrival. To see a day that cannot be supplied, try the example with `--arrive 2027-02-26`.
 
 It exits with 0 if every day is supplied, 1 if any is not (the order is still printed), 2 for a mistake in the options or the files, and 3 if the output couldn't be written. A pipe that closes early, as with `| head`, ends it with 141.
 
@@ -45,12 +45,14 @@ These hold for any voyage, once it has been read from the files, and for any run
 - **The report's tables leave nothing out.** ORDER has a row for each item that the plan buys, with its supplier and its number of packs. CANNOT BE SUPPLIED has one for each dish that anyone goes without, with its date, menu, item and servings. LEFTOVERS has one for each item that was aboard or bought, with its figures. This stops at the rows: laying them out as text is only tested.
 - **Every gap and odd name is found once, and nothing else is.** Those are a menu's cycle days that come up with nothing listed, in rising order, the items with no stock row and no catalog row, and the items with a stock row that no menu can use. This stops at the lists: matching the names beforehand, and putting the lists into TO CHECK, are only tested.
 - **A short day is never passed over.** Such days are counted exactly. Unless the command exits with 3 or is cut off, as by a closed pipe, it has printed the report on the order that it chose, and it exits with 1 if there's such a day and with 0 if there's none. If it takes its options but can't read a voyage from the files, it exits with 2.
+- **No voyage of more than 1,000 days is planned,** and no file is read for one.
 
 The claims on `walk` in [src/plan.stet](src/plan.stet) state most of this, in the terms of [src/supply.stet](src/supply.stet). The order's size is `order_is_right_size` in [src/order.stet](src/order.stet).
 
 ## What's only tested
 - Reading the options and the files: that every row is counted, matching names, converting units, dating purchases, scaling substitutes, and finding mistakes.
 - The report's text: the summary, TO CHECK's sentences and ranges and that it changes no other line, the SUBSTITUTIONS table, a shortage's amount and reason, how figures are spelled, the order of rows, and putting the rows and sections together.
+- That a voyage of 1,000 days is accepted, and that a longer one gives exit code 2 and its message.
 - That the command exits with 3 only if its output can't be written.
 
 Besides the worked examples, one test runs the command on generated files, reads the packs from the printed order, and compares the whole report and the exit code with a slow model's. Those voyages have three items and last up to a week. Another compares TO CHECK with a model that reads the files' own text, on longer cycles and more names. [test/large.sh](test/large.sh) runs a year with 3,000 items, and the largest amounts.

@@ -9,7 +9,7 @@ import ./order
 import ./plan
 import ./report
 import ./sheet { Sheet }
-import ./voyage { Schedule }
+import ./voyage { Schedule, max_voyage_days }
 
 type ReserveDays = Int where it >= 0, "can't be negative"
 
@@ -19,7 +19,10 @@ data Options {
   depart: time.Date,          // the first day to feed, when the order is aboard
   arrive: time.Date,          // the day that the ship is due at its next supply port
   reserve_days: ReserveDays,  // how many more days to feed, in case it's late
-} where depart <= arrive, "--arrive is before --depart"
+}
+  where depart <= arrive, "--arrive is before --depart",
+    reserve_days < max_voyage_days - (arrive.day_number() - depart.day_number()),
+    "a voyage is at most 1,000 days, from --depart through the last reserve day"
 
 Options is cli.Cli {
   folder as "FOLDER"

@@ -504,7 +504,7 @@ test "a wrong option gives 2, and no order" with scenarios {
   (dates, message) = each(
     ("--arrive 2027-01-31 --reserve-days 2", "--arrive is before --depart"),
     ("--arrive 2027-02-05 --reserve-days -1", "can't be negative"),
-    ("--arrive 2027-02-05 --reserve-days 9223372036854775807", "runs past the year 9999"),
+    ("--arrive 2027-02-05 --reserve-days 9223372036854775807", "at most 1,000 days"),
     ("--arrive 2027-02-05", "--reserve-days"),
   )
 
@@ -512,6 +512,14 @@ test "a wrong option gives 2, and no order" with scenarios {
     result = run_command("ship --depart 2027-02-01 {dates}")
     expect (result.exit_code, result.stdout) == (2, "")
     expect result.stderr.contains(message)
+  })
+}
+
+test "the reserve can't run past the year 9999" with scenarios {
+  with_tool(() => {
+    result = run_command("ship --depart 9999-12-30 --arrive 9999-12-31 --reserve-days 1")
+    expect (result.exit_code, result.stdout) == (2, "")
+    expect result.stderr.contains("runs past the year 9999")
   })
 }
 

@@ -37,12 +37,12 @@ awk 'BEGIN {
 # i0 isn't listed: none is aboard, and it would expire before the menus ask for it.
 expect_balanced 2999
 
-# The most people eat the largest portion for 10,000 days, from the smallest pack.
+# The most people eat the largest portion for 1,000 days, from the smallest pack.
 printf 'date,crew\n2027-01-01,100000\n' > ship/crew.csv
 printf 'menu,cycle_days,day_one\nm,1,9999-12-31\n' > ship/menus.csv
 printf 'menu,day,item,per_person\nm,1,rice,1000000 kg\n' > ship/ingredients.csv
 printf 'item,amount,use_by\n' > ship/stock.csv
 printf 'item,supplier,pack,contents,shelf_days\nrice,s,grain,0.000001 g,none\n' > ship/catalog.csv
 printf 'item,amount,substitute,substitute_amount\n' > ship/substitutes.csv
-"$PROGRAM" ship --depart 2027-01-01 --arrive 2027-01-01 --reserve-days 9999 > out
-grep -q 'rice  1000000000000000000000000  grain' out
+"$PROGRAM" ship --depart 2027-01-01 --arrive 2027-01-01 --reserve-days 999 > out
+grep -q 'rice  100000000000000000000000  grain' out
