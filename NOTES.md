@@ -1,12 +1,7 @@
 # Notes
 
 ## Open questions about the spec
-- **What arrives late?** "Delayed arrival" is read as the ship reaching its next supply port late, which the reserve days cover. The order itself is aboard before the first meal of the day of departure.
-- **Is food good on its date?** Yes, and not the day after. A catalog's shelf life counts the day of departure as its first day, which is the safer of the two readings.
-- **Should a substitute be used to save a pack?** No. The menu's own item is ordered for as long as it would be in date, even if most of the last pack will spoil. The spoilage is printed, so the desk can see it.
-- **Should food be held back for another dish or a later day?** No. The plan goes a dish and a day at a time, so it can name a day that other choices would supply. Say that kale may be replaced by spinach or else peas, bok choy only by spinach, and that the spinach aboard can't be bought again. The kale dish eats the spinach, no peas are ordered, and the bok choy dish is named, even on the same day. Listing the peas first cures that. The alternative is to plan the voyage as a whole, which would sometimes go against the listed order of substitutes, or rule 5.
-- **If the crew rises in port and then falls, does the rise last through the reserve?** No, it falls back, though not below the count of the last day at sea. The alternative is to feed the highest count so far.
-- **Which supplier, if several sell an item?** The spec has no prices to choose by, so the catalog has one pack for each item, and a second is refused.
+None.
 
 ## Rules that must always hold
 1. No meal is planned from food that is past its date.
@@ -20,8 +15,13 @@
 9. A voyage has at most 1,000 days, from departure through the last reserve day. A longer one is refused before any file is read.
 
 ## Other rules
+- It's the ship that is late, which the reserve days cover. The order is aboard before the first meal of the day of departure.
+- Food is good on its date, and not the day after. The day of departure is the first day of a catalog's shelf life.
+- No substitute is used just to save a pack. The menu's own item is ordered for as long as it would be in date, even if most of the last pack will spoil.
+- The plan goes a dish and a day at a time. No food is held back for another dish or a later day, so it can name a day that other choices would supply.
+- The catalog has one pack for each item, and a second is refused.
 - Every menu feeds the whole crew, and an ingredient that's listed twice for a day is served twice.
-- Nobody can sign off a ship that is late. From the day of arrival on, the count never falls below that of the last day at sea, though it may rise above it.
+- Nobody can sign off a ship that is late. From the day of arrival on, the count never falls below that of the last day at sea, though it may rise above it. A rise in port may fall back, to that count.
 - The crew list needs a count on or before the departure. Its rows may be in any order, but a date can't repeat.
 - A person's portion is never split between an item and its substitute. Less than a portion stays aboard, and is left over or spoils.
 - Each day, every dish gets its own item before any gets a substitute. Ties go by the order of menus.csv, and then of ingredients.csv.

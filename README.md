@@ -23,6 +23,8 @@ The folder holds six CSV files in UTF-8, as in [example/](example). Each needs i
 
 Amounts are written as `150 g`, `2.5 kg`, `8 oz`, `50 lb`, `250 ml`, `2 l`, `3 each`, `15 dozen`, `24 cans` or `24 x 400 g`. An item has to be given in one way throughout: by weight, by volume, by the piece or by the can. For food that doesn't expire, write `none` as its `use_by` or `shelf_days`.
 
+The plan goes a dish and a day at a time. So where dishes compete for a scarce substitute, listing another first may cure a named day. Say that kale may be replaced by spinach or else peas, bok choy only by spinach, and that the spinach aboard can't be bought again. The kale dish eats the spinach, no peas are ordered, and the bok choy dish is named. Listing the peas first cures that.
+
 [NOTES.md](NOTES.md) has the finer rules, and what was decided where the spec is silent.
 
 ## TO CHECK
