@@ -57,7 +57,7 @@ The claims on `walk` in [src/plan.stet](src/plan.stet) state most of this, in th
 - That a voyage of 1,000 days is accepted, and that a longer one gives exit code 2 and its message.
 - That the command exits with 3 only if its output can't be written.
 
-Besides the worked examples, one test runs the command on generated files, reads the packs from the printed order, and compares the whole report and the exit code with a slow model's. Those voyages have three items and last up to a week. Another compares TO CHECK with a model that reads the files' own text, on longer cycles and more names. [test/large.sh](test/large.sh) runs a year with 3,000 items, and the largest amounts.
+Besides the worked examples, one test runs the command on generated files, reads the packs from the printed order, and compares the whole report and the exit code with a slow model's. Those voyages have three items and last up to a week. Another compares TO CHECK with a model that reads the files' own text, on longer cycles and more names. [test/large.sh](test/large.sh) runs a year with 3,000 items, 1,000 days with 9,000 slips, and the largest amounts.
 
 ## What's checked at run time
 Arithmetic is checked for overflow, and positions in lists for their range. A run that fails such a check stops without printing an order. That this never happens is only tested.

@@ -37,6 +37,23 @@ awk 'BEGIN {
 # i0 isn't listed: none is aboard, and it would expire before the menus ask for it.
 expect_balanced 2999
 
+# The longest voyage, with a slip in every row: 3,000 menus whose cycles are mostly gaps, each of an
+# item that's nowhere to be had, and the same stock, which they can't use.
+awk 'BEGIN {
+  print "menu,cycle_days,day_one" > "ship/menus.csv"
+  print "menu,day,item,per_person" > "ship/ingredients.csv"
+  for (menu = 1; menu <= 3000; menu++) {
+    printf "m%d,1000,2026-12-25\n", menu > "ship/menus.csv"
+    printf "m%d,500,typo%d,1 g\n", menu, menu > "ship/ingredients.csv"
+  }
+}'
+code=0
+"$PROGRAM" ship --depart 2027-01-01 --arrive 2027-01-01 --reserve-days 999 > out || code=$?
+[ "$code" = 1 ]
+[ "$(grep -c 'lists nothing for days 1 to 499, 501 to 1000 of its cycle' out)" = 3000 ]
+[ "$(grep -c 'is in neither' out)" = 3000 ]
+[ "$(grep -c 'no menu can use it' out)" = 3000 ]
+
 # The most people eat the largest portion for 1,000 days, from the smallest pack.
 printf 'date,crew\n2027-01-01,100000\n' > ship/crew.csv
 printf 'menu,cycle_days,day_one\nm,1,9999-12-31\n' > ship/menus.csv
