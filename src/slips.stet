@@ -68,9 +68,7 @@ fn usable_items(menus: [Menu]) -> Set<Size> {
   claim every item: Size { result.has(item) == can_use(menus, item) }
 
   var usable = Set<Size>()
-  for done, menu in menus {
-    invariant every item: Size { usable.has(item) == can_use(menus[..done], item) }
-
+  for menu in menus {
     spec before = usable
     for at, ingredient in menu.ingredients {
       invariant every item: Size {
