@@ -71,6 +71,7 @@ fn main() -> u8 {
   claim after cli.read(_) returned _ { result == 2 or report.write returned _ }
 
   // A voyage of more than 1,000 days is refused before any file is read.
+  claim never uses files except [read_texts]
   claim before read_texts(_) {
     any cli.read<Options>(_) returned options { days_asked(options) <= 1000 }
   }
