@@ -34,7 +34,7 @@ Below its summary, the report points out what looks like a slip in the files, if
 - `Tomatoes is in neither stock.csv nor catalog.csv.` This is for a name in ingredients.csv, or in either name column of substitutes.csv.
 - `Oat is in stock.csv, but no menu can use it.` It's neither an ingredient nor a listed substitute for one. A substitute's own substitutes don't count.
 
-The lines come in that order, and names are sorted as in LEFTOVERS. For the names, a row counts whatever its amount or date, and an ingredient counts even if its day doesn't come up. A catalog item that no menu uses gets no line.
+The lines come in that order, and names are sorted as in LEFTOVERS. For the names, a row counts whatever its amount or date, and an ingredient counts even if its day doesn't come up. A catalog item that no menu uses gets no line. A menu with no ingredients at all is a mistake in the files, and not a gap.
 
 ## What's proved
 These hold for any voyage, once it has been read from the files, and for any run that ends.
