@@ -13,13 +13,20 @@ None.
 7. TO CHECK points out every gap in a cycle, every name that's in neither the stock nor the catalog, and all stock that no menu can use. It gives each once, and nothing else.
 8. TO CHECK changes no meal, no pack, no other line of the report and no exit code.
 9. A voyage has at most 1,000 days, from departure through the last reserve day. A longer one is refused before any file is read.
+10. With `--cheapest`, the meals are those that the ship would get with no end of every row's packs. No price ever changes a meal.
+11. An item is ordered from at most two of its rows, and no such order supplies the same meals for less. Ties go to the fewest packs, and then to the most packs of the item's first row, then of its second, and so on.
+12. The costs add up to the cent: by line, by supplier and in total.
+13. Each row that's ordered is a lot with its own date, and rules 1 to 6 hold with several packs of an item too.
 
 ## Other rules
 - It's the ship that is late, which the reserve days cover. The order is aboard before the first meal of the day of departure.
 - Food is good on its date, and not the day after. The day of departure is the first day of a catalog's shelf life.
 - No substitute is used just to save a pack. The menu's own item is ordered for as long as it would be in date, even if most of the last pack will spoil.
 - The plan goes a dish and a day at a time. No food is held back for another dish or a later day, so it can name a day that other choices would supply.
-- The catalog has one pack for each item, and a second is refused.
+- Without `--cheapest`, the catalog has one pack for each item, and a second is refused. Prices aren't read, and each row's supplier is printed as that row spells it.
+- With it, a row's contents are compared as they're written, so `25 kg` doesn't repeat `25000 g`, nor `6 x 2 l` `12 x 1 l`.
+- A price has digits on both sides of any point, and no sign, so `.5`, `48.`, `+48` and `48.500` are mistakes. Every row needs one, even if no menu uses its item.
+- The limit of 100,000 times a row's contents counts all that the meals use, even from the stock or as a substitute. It's checked once the files have no other mistake.
 - Every menu feeds the whole crew, and an ingredient that's listed twice for a day is served twice.
 - Nobody can sign off a ship that is late. From the day of arrival on, the count never falls below that of the last day at sea, though it may rise above it. A rise in port may fall back, to that count.
 - The crew list needs a count on or before the departure. Its rows may be in any order, but a date can't repeat.
