@@ -7,7 +7,7 @@ import ./checklist
 import ./input { Texts }
 import ./locker { Lot }
 import ./model { Outcome }
-import ./plan { Packs }
+import ./mix { Packs }
 import ./voyage { CrewCount, Ingredient, Item, Menu, Offer, Portion, Schedule, Voyage }
 
 type Pair = Int where 1 <= it <= 2

@@ -4,7 +4,8 @@
 // unit of food apart, with its date, and throws away what has expired each morning.
 import ./locker { Lot }
 import ./order
-import ./plan { Account, Packs, Plan }
+import ./mix { Packs }
+import ./plan { Account, Plan }
 import ./voyage { CrewCount, Ingredient, Item, Menu, Offer, Portion, Schedule, Voyage }
 
 type Few = Int where 1 <= it <= 4

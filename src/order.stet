@@ -6,7 +6,8 @@
 import ./amounts { Amount }
 import ./galley { Meal }
 import ./locker { Draw, Locker, Lot, drawn_since, is_by_date, lasting }
-import ./plan { Packs, Plan }
+import ./mix { Packs }
+import ./plan { Plan }
 import ./supply {
   bought, day_count, eaten_in_all, is_log_of, is_walk, most_at_dawn, most_left, supplied,
 }

@@ -2,6 +2,7 @@
 import ./amounts { Amount }
 import ./galley { Meal, drawn, eaten, in_date, unfed }
 import ./locker { Day, Draw, Locker, Lot, drawn_since }
+import ./mix { Packs }
 import ./supply {
   bought, eaten_in_all, holds_most, is_log_of, is_walk, most_at_dawn, most_left, supplied,
   went_by_preference,
@@ -10,8 +11,6 @@ import ./turns
 import ./voyage { Item, Voyage, needs_of }
 
 part proofs/plan
-
-pub type Packs = i128 where it >= 0
 
 // `days` has the meals of each day from departure on. The other lists have an entry for each item.
 // `left_on_arrival` is what's still good after the meals of the day of arrival.

@@ -5,7 +5,8 @@ import ./amounts { Amount }
 import ./figures
 import ./galley { Meal, unfed }
 import ./locker { Day }
-import ./plan { Account, Packs, Plan }
+import ./mix { Packs }
+import ./plan { Account, Plan }
 import ./slips
 import ./supply { bought }
 import ./voyage { DayCount, Item, Menu, Schedule, Voyage }

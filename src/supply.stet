@@ -2,7 +2,7 @@
 // They're only for proofs, so nothing here is built.
 import ./galley { Meal, eaten, in_date, own_item_came_first, substitutes_were_tried }
 import ./locker { Day, Draw, Locker, drawn_since, is_by_date, lasting }
-import ./plan { Packs }
+import ./mix { Packs }
 import ./turns
 import ./voyage { Item, Portion, Voyage, needs_of }
 

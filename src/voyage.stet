@@ -18,8 +18,11 @@ pub data Schedule { departure: time.DayNumber, arrival: time.DayNumber, last_day
 // The count holds from its day until the next one's.
 pub data CrewCount { since: Day, crew: Headcount }
 
+// What one pack costs, in cents. It's 0 if the catalog's prices aren't read.
+pub type Price = Int where 0 <= it <= 100_000_000
+
 // How an item is sold. `pack` is in the supplier's words, as in "case, 24 x 400 g".
-pub data Offer { supplier: Text, pack: Text, size: PositiveAmount, use_by: Day }
+pub data Offer { supplier: Text, pack: Text, size: PositiveAmount, use_by: Day, price: Price = 0 }
 
 pub data Item { name: Text, measure: Measure, stock: List<Lot> = [], offer: Offer? = none }
 

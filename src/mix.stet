@@ -1,0 +1,72 @@
+// Chooses among the ways in which one item is sold.
+import ./amounts { Amount }
+import ./locker { Day }
+import ./voyage { Offer, PositiveAmount }
+
+pub type Packs = i128 where it >= 0
+
+// The packs to buy from each of an item's offers.
+pub type Mix = List<Packs>
+
+// The meals from this day on take this much more than the stock that's still good on it.
+pub data Gap { since: Day, amount: PositiveAmount }
+
+// Returns the best mix of at most two offers that closes every gap.
+pub fn cheapest(offers: [Offer], gaps: [Gap]) -> Mix {
+  if gaps.is_empty() { return List.filled(offers.size, Packs(0)) }
+
+  in_all = largest(gaps)
+  once_expired = offers.map(offer => largest(gaps.filter(gap => gap.since > offer.use_by)))
+  var mixes = List<Mix>()
+  for late in 0..offers.size {
+    // One of the offers has to last through the last gap. The other may expire sooner.
+    if once_expired[late] > 0 { continue }
+    mixes.push(of_two(offers.size, late, 0, late, packs_for(in_all, offers[late].size)))
+    for early in 0..offers.size {
+      if early == late { continue }
+      for split in splits(offers[early].size, offers[late].size, in_all, once_expired[early]) {
+        mixes.push(of_two(offers.size, early, split.early, late, split.late))
+      }
+    }
+  }
+
+  mixes.min_by(mix => rank(offers, mix)) else panic("an offer lasts through the last gap")
+}
+
+fn largest(gaps: [Gap]) -> Amount { gaps.map(gap => Amount(gap.amount)).max() else 0 }
+
+fn of_two(size: Size, early: Size, early_packs: Packs, late: Size, late_packs: Packs) -> Mix {
+  var mix = List.filled(size, Packs(0))
+  mix[early] += early_packs
+  mix[late] += late_packs
+  mix
+}
+
+// The best mix has the least rank: by its cost, then its packs, and then the most of each offer.
+fn rank(offers: [Offer], mix: [Packs]) -> (i128, i128, List<i128>) {
+  var cost: i128 = 0
+  for at, offer in offers { cost += mix[at] * offer.price }
+  (cost, mix.sum(), mix.map(packs => -i128(packs)))
+}
+
+data Split { early: Packs, late: Packs }
+
+// Returns the ways to buy `in_all` in packs of two sizes, with `late_amount` of it in late packs.
+fn splits(
+  early_size: PositiveAmount,
+  late_size: PositiveAmount,
+  in_all: Amount,
+  late_amount: Amount,
+) -> List<Split> {
+  least = packs_for(late_amount, late_size)
+  rest = max(in_all - least * late_size, 0)
+  List.filled_by(Int(packs_for(rest, early_size)) + 1, early => {
+    Split { early, late: least + packs_for(max(rest - early * early_size, 0), late_size) }
+  })
+}
+
+pub fn packs_for(amount: Amount, size: PositiveAmount) -> Packs {
+  claim (result - 1) * size < amount <= result * size
+
+  amount.div_round(size, :ceiling) else never
+}

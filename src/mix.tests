@@ -1,0 +1,83 @@
+// Each offer is given as its date, its size and its price.
+fn offers_of(rows: [(Day, Int, Int)]) -> List<Offer> {
+  rows.map(((use_by, size, price)) => {
+    Offer { supplier: "supplier", pack: "pack", size, use_by, price }
+  })
+}
+
+fn gaps_of(rows: [(Day, Int)]) -> List<Gap> { rows.map(((since, amount)) => Gap { since, amount }) }
+
+test "the lowest price for each kilo isn't always the cheapest" {
+  rice = offers_of([(99, 25, 4000), (99, 5, 1050)])
+  expect cheapest(rice, gaps_of([(1, 58)])) == [2, 2]
+  expect cheapest(rice, gaps_of([(1, 66)])) == [3, 0]
+  expect cheapest(rice, gaps_of([(1, 15)])) == [0, 3]
+  expect cheapest(rice, []) == [0, 0]
+}
+
+test "a third offer isn't used, even if it would save money" {
+  oats = offers_of([(99, 10, 1800), (99, 3, 690), (99, 1, 260)])
+  expect cheapest(oats, gaps_of([(1, 14)])) == [1, 0, 4]
+}
+
+test "a cheap pack that spoils early covers only the days through its date" {
+  gaps = gaps_of([(1, 40), (2, 30), (3, 20), (4, 10)])
+  expect cheapest(offers_of([(2, 10, 1), (4, 10, 900)]), gaps) == [2, 2]
+  expect cheapest(offers_of([(99, 10, 900), (3, 10, 1)]), gaps) == [1, 3]
+  expect cheapest(offers_of([(0, 10, 1), (4, 10, 900)]), gaps) == [0, 4]
+}
+
+test "ties go to the fewest packs, and then to the first offers" {
+  flour = offers_of([(99, 5, 1000), (99, 10, 2000), (99, 10, 2000)])
+  expect cheapest(flour, gaps_of([(1, 25)])) == [1, 2, 0]
+  expect cheapest(offers_of([(99, 4, 7), (99, 5, 7)]), gaps_of([(1, 27)])) == [3, 3]
+}
+
+// Tries every mix of at most two offers, in the order in which the last ties are settled.
+fn slowly(offers: [Offer], gaps: [Gap]) -> Mix {
+  most = Int(gaps.map(gap => gap.amount).max() else 0)
+  var enough = List<List<Int>>()
+  for first in 0..offers.size {
+    for second in first + 1..offers.size {
+      for packs in 0..=most {
+        var mix = List.filled(offers.size, 0)
+        mix[first] = packs
+        while mix[second] <= most and not gaps.all(gap => is_closed(offers, mix, gap)) {
+          mix[second] += 1
+        }
+
+        if mix[second] <= most { enough.push(mix) }
+      }
+    }
+  }
+
+  best = enough.sorted().reversed().min_by(mix => {
+    (List.filled_by(mix.size, at => mix[at] * offers[at].price).sum(), mix.sum())
+  })
+
+  (best else panic("one offer keeps")).map(packs => Packs(packs))
+}
+
+fn is_closed(offers: [Offer], mix: [Int], gap: Gap) -> Bool {
+  var good: i128 = 0
+  for at, offer in offers {
+    if offer.use_by >= gap.since { good += offer.size * mix[at] }
+  }
+
+  good >= gap.amount
+}
+
+type Date = Int where 1 <= it <= 4
+type Small = Int where 1 <= it <= 13
+type Large = Int where 1 <= it <= 80
+
+test "no other mix is better" (
+  drawn: [(Date, Small, Small); 4],
+  keeps: Date,
+  wanted: [(Date, Large); 3],
+) {
+  var offers = offers_of(drawn.map(((use_by, size, price)) => (Day(use_by), Int(size), Int(price))))
+  offers[keeps - 1].use_by = 4
+  gaps = wanted.map(((since, amount)) => Gap { since, amount })
+  expect cheapest(offers, gaps) == slowly(offers, gaps)
+}
