@@ -7,7 +7,7 @@ import ./checklist
 import ./input { Texts }
 import ./locker { Lot }
 import ./model { Outcome }
-import ./mix { Packs }
+import ./mix { Mix, Packs }
 import ./voyage { CrewCount, Ingredient, Item, Menu, Offer, Portion, Schedule, Voyage }
 
 type Pair = Int where 1 <= it <= 2
@@ -172,7 +172,7 @@ fn Desk.item(self, food: Food) -> Item {
     name: food.title,
     measure: food.measure,
     stock: rows.map(row => Lot { use_by: row.use_by else after_the_voyage, amount: row.units }),
-    offer: @catalog[Int(food)].map(row => Offer {
+    offers: [@catalog[Int(food)]].filter_map(row => row).map(row => Offer {
       supplier: food.supplier,
       pack: "box, {food.cell(row.units)}",
       size: row.units,
@@ -189,13 +189,13 @@ pub fn lines_of(report: Str) -> List<Text> {
 }
 
 // Reads the order as a supplier would, so that an item with no row isn't bought.
-pub fn ordered_packs(lines: [Text]) -> List<Packs> {
-  Food.all.map(food => {
+pub fn Desk.ordered_packs(self, lines: [Text]) -> List<Mix> {
+  Food.all.map(food => @item(food).offers.map(_ => {
     rest = lines.filter_map(line => line.strip_prefix("{food.supplier}|{food.title}|")).first()
       else return Packs(0)
 
     Packs(rest.cut('|').0.to_int() else panic("the packs are a number"))
-  })
+  }))
 }
 
 // What each person got of one ingredient on one day.
@@ -217,7 +217,7 @@ fn dishes(voyage: Voyage, outcome: Outcome) -> List<Dish> {
 }
 
 // Returns the exit code and the report's lines.
-pub fn Desk.expected(self, packs: [Packs]) -> (Int, List<Text>) {
+pub fn Desk.expected(self, packs: [Mix]) -> (Int, List<Text>) {
   voyage = @voyage()
   outcome = model.model(voyage, packs)
   served = dishes(voyage, outcome)
@@ -256,7 +256,7 @@ fn shortages(voyage: Voyage, short: [Dish]) -> List<Text> {
     food = Food.all[dish.wanted.item]
     missing = dish.plates.count(plate => plate is none)
     reserve = if dish.day > voyage.schedule.arrival { " (reserve)" } else { "" }
-    is_sold = voyage.items[dish.wanted.item].offer is not none
+    is_sold = not voyage.items[dish.wanted.item].offers.is_empty()
     why = if is_sold { "past its shelf life" } else { "not in the catalog" }
     "{date(dish.day)}{reserve}|{dish.menu}|{food.title}|{missing} of {dish.plates.size}|"
       + "{food.figure(dish.wanted.amount * missing)}|{food.measure.unit}|{why}"
@@ -265,11 +265,16 @@ fn shortages(voyage: Voyage, short: [Dish]) -> List<Text> {
   section("CANNOT BE SUPPLIED", "Date|Menu|Item|Servings|Short by|Unit|Why it isn't ordered", rows)
 }
 
-fn order(voyage: Voyage, packs: [Packs]) -> List<Text> {
-  rows = [Food.eggs, :kale, :beans].filter(food => packs[Int(food)] != 0).map(food => {
-    offer = voyage.items[Int(food)].offer else panic("only what's sold is ordered")
-    "{food.supplier}|{food.title}|{packs[Int(food)]}|{offer.pack}"
-  })
+fn order(voyage: Voyage, packs: [Mix]) -> List<Text> {
+  var rows = List<Text>()
+  for food in [Food.eggs, :kale, :beans] {
+    for at, offer in voyage.items[Int(food)].offers {
+      count = packs[Int(food)][at]
+      if count != 0 {
+        rows.push("{offer.supplier}|{food.title}|{count}|{offer.pack}")
+      }
+    }
+  }
 
   if rows.is_empty() { return ["", "ORDER", "Nothing to order."] }
   section("ORDER", "Supplier|Item|Packs|Pack", rows)

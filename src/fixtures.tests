@@ -1,7 +1,11 @@
 // Small voyages for tests. Amounts are bare numbers, and the ship departs on day 1.
 import ./amounts { Amount }
 import ./locker { Day, Lot }
-import ./voyage { CrewCount, Ingredient, Item, Menu, Offer, Portion, Schedule, Voyage }
+import ./voyage { CrewCount, Ingredient, Item, Menu, Offer, Portion, Price, Schedule, Voyage }
+
+pub fn offer(use_by: Day, size: Amount, price: Price = 0) -> Offer {
+  Offer { supplier: "supplier", pack: "pack", size, use_by, price }
+}
 
 // `stock` has each lot's date and amount, and `sold` has a pack's.
 pub fn item(stock: [(Day, Amount)], sold: (Day, Amount)? = none) -> Item {
@@ -9,7 +13,7 @@ pub fn item(stock: [(Day, Amount)], sold: (Day, Amount)? = none) -> Item {
     name: "item",
     measure: :weight,
     stock: stock.map(((use_by, amount)) => Lot { use_by, amount }),
-    offer: sold.map(((use_by, size)) => Offer { supplier: "supplier", pack: "pack", size, use_by }),
+    offers: if sold is some((use_by, size)) { [offer(use_by, size)] } else { [] },
   }
 }
 

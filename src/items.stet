@@ -34,19 +34,19 @@ pub fn Items.new() -> Items { Items {} }
 pub fn Items.read_catalog(edit self, text: Str, departure: time.Date) {
   for (place, row) in sheet.rows<CatalogRow>(:catalog, text) {
     pack = @read_portion(place, row.item, "contents", row.contents)
-    if @list[pack.item].offer is not none {
+    if not @list[pack.item].offers.is_empty() {
       fail place.mistake("{row.item} is listed twice, so keep only the pack to order")
     }
 
     use_by = shelf_life_end(row.shelf_days, departure)
       else fail place.mistake("shelf_days: must be a number of days from 1, or the word none")
 
-    @list[pack.item].offer = Offer {
+    @list[pack.item].offers.push(Offer {
       supplier: row.supplier,
       pack: "{row.pack}, {row.contents}",
       size: pack.amount,
       use_by,
-    }
+    })
   }
 }
 

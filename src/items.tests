@@ -24,7 +24,7 @@ test "the catalog and the stock meet by name, whatever its case" {
       name: "Eggs",
       measure: :pieces,
       stock: [Lot { use_by: 12, amount: 5 * one }, Lot { use_by: no_date, amount: 0 }],
-      offer: Offer { supplier: "Farm", pack: "case, 30 dozen", size: 360 * one, use_by: 16 },
+      offers: [Offer { supplier: "Farm", pack: "case, 30 dozen", size: 360 * one, use_by: 16 }],
     },
   ]
 }

@@ -432,7 +432,7 @@ test "the printed order is the right size, and the rest of the report follows fr
     for (name, text) in given.files() { write_file("ship/{name}", text) }
     result = run_command("ship {given.options()}")
     lines = desk.lines_of(result.stdout)
-    packs = desk.ordered_packs(lines)
+    packs = given.ordered_packs(lines)
     expect result.stderr == ""
     expect (result.exit_code, lines) == given.expected(packs)
 

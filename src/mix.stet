@@ -11,8 +11,52 @@ pub type Mix = List<Packs>
 // The meals from this day on take this much more than the stock that's still good on it.
 pub data Gap { since: Day, amount: PositiveAmount }
 
+pub spec fn packs_of(mix: [Packs], at: Int) -> Int { mix.get(at) else 0 }
+
+// How much of what a mix buys is still good on `date`.
+pub spec fn bought_for(offers: [Offer], mix: [Packs], date: Int) -> Int {
+  claim result >= 0
+
+  range_list(0, offers.size)
+    .sum(at => if date <= offers[at].use_by { packs_of(mix, at) * offers[at].size } else { 0 })
+}
+
+pub spec fn cost_of(offers: [Offer], mix: [Packs]) -> Int {
+  range_list(0, offers.size).sum(at => packs_of(mix, at) * offers[at].price)
+}
+
+// The mix has a count for each offer, and orders from at most two of them.
+pub spec fn is_allowed(offers: [Offer], mix: [Packs]) -> Bool {
+  mix.size == offers.size and mix.count(packs => packs > 0) <= 2
+}
+
+pub spec fn closes(offers: [Offer], mix: [Packs], gaps: [Gap]) -> Bool {
+  every gap in gaps { gap.amount <= bought_for(offers, mix, gap.since) }
+}
+
+// The mix costs less than the other, or else has fewer packs, or else has more of the first offer
+// on which they differ, if there is one.
+pub spec fn is_no_worse(offers: [Offer], mix: [Packs], other: [Packs]) -> Bool {
+  if cost_of(offers, mix) != cost_of(offers, other) {
+    return cost_of(offers, mix) < cost_of(offers, other)
+  }
+
+  if mix.sum() != other.sum() { return mix.sum() < other.sum() }
+  every at in 0..offers.size {
+    packs_of(mix, at) >= packs_of(other, at)
+      or any sooner in 0..at { packs_of(mix, sooner) != packs_of(other, sooner) }
+  }
+}
+
 // Returns the best mix of at most two offers that closes every gap.
 pub fn cheapest(offers: [Offer], gaps: [Gap]) -> Mix {
+  claim is_allowed(offers, result) and closes(offers, result, gaps)
+  claim every other: Mix {
+    if is_allowed(offers, other) and closes(offers, other, gaps) {
+      is_no_worse(offers, result, other)
+    }
+  }
+
   if gaps.is_empty() { return List.filled(offers.size, Packs(0)) }
 
   in_all = largest(gaps)

@@ -1,8 +1,8 @@
+import ./fixtures { offer }
+
 // Each offer is given as its date, its size and its price.
 fn offers_of(rows: [(Day, Int, Int)]) -> List<Offer> {
-  rows.map(((use_by, size, price)) => {
-    Offer { supplier: "supplier", pack: "pack", size, use_by, price }
-  })
+  rows.map(((use_by, size, price)) => offer(use_by, size, price))
 }
 
 fn gaps_of(rows: [(Day, Int)]) -> List<Gap> { rows.map(((since, amount)) => Gap { since, amount }) }
@@ -60,8 +60,8 @@ fn slowly(offers: [Offer], gaps: [Gap]) -> Mix {
 
 fn is_closed(offers: [Offer], mix: [Int], gap: Gap) -> Bool {
   var good: i128 = 0
-  for at, offer in offers {
-    if offer.use_by >= gap.since { good += offer.size * mix[at] }
+  for at, sold in offers {
+    if sold.use_by >= gap.since { good += sold.size * mix[at] }
   }
 
   good >= gap.amount

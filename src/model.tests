@@ -4,7 +4,7 @@
 // unit of food apart, with its date, and throws away what has expired each morning.
 import ./locker { Lot }
 import ./order
-import ./mix { Packs }
+import ./mix { Mix, Packs }
 import ./plan { Account, Plan }
 import ./voyage { CrewCount, Ingredient, Item, Menu, Offer, Portion, Schedule, Voyage }
 
@@ -13,7 +13,7 @@ type Date = Int where 0 <= it <= 9
 type Units = Int where 0 <= it <= 30
 type ItemIndex = Int where 0 <= it <= 2
 
-data SmallItem { stock: [(Date, Units); 2], sold: (Date, Few)? }
+data SmallItem { stock: [(Date, Units); 2], sold: [(Date, Few, Few)?; 3] }
 data SmallLine { cycle_day: Few, wanted: (ItemIndex, Few), substitutes: [(ItemIndex, Few)?; 2] }
 data SmallMenu { cycle_days: Few, day_one: Date, lines: [SmallLine; 3] }
 
@@ -44,11 +44,8 @@ fn SmallItem.item(self) -> Item {
     name: "item",
     measure: :weight,
     stock: @stock.map(((use_by, amount)) => Lot { use_by, amount }),
-    offer: @sold.map(((use_by, size)) => Offer {
-      supplier: "supplier",
-      pack: "pack",
-      size,
-      use_by,
+    offers: @sold.filter_map(row => row).map(((use_by, size, price)) => {
+      Offer { supplier: "supplier", pack: "pack", size, use_by, price }
     }),
   }
 }
@@ -90,11 +87,11 @@ fn outcome_of(walked: Plan) -> Outcome {
 // `dates` has the date of each unit that's aboard.
 data Shelf { dates: List<Int>, account: Account }
 
-fn shelf_of(item: Item, packs: Packs) -> Shelf {
+fn shelf_of(item: Item, mix: [Packs]) -> Shelf {
   var dates = List<Int>()
   for lot in item.stock { dates.grow_by(Int(lot.amount), lot.use_by) }
   stock = dates.size
-  if item.offer is some(offer) { dates.grow_by(Int(packs * offer.size), offer.use_by) }
+  for at, offer in item.offers { dates.grow_by(Int(mix[at] * offer.size), offer.use_by) }
   Shelf {
     account: Account { stock, bought: dates.size - stock, used: 0, spoiled: 0, left: 0 },
     dates,
@@ -134,7 +131,7 @@ pub fn dishes_of(menu: Menu, day: Int) -> List<Ingredient> {
   })
 }
 
-pub fn model(voyage: Voyage, packs: [Packs]) -> Outcome {
+pub fn model(voyage: Voyage, packs: [Mix]) -> Outcome {
   var shelves = List.filled_by(packs.size, at => shelf_of(voyage.items[at], packs[at]))
   var outcome = Outcome { plates: [], accounts: [], left_on_arrival: [] }
   for day in voyage.schedule.departure..=voyage.schedule.last_day {
@@ -162,22 +159,25 @@ pub fn model(voyage: Voyage, packs: [Packs]) -> Outcome {
 
 test "with any order, the walk serves and counts as the model does" (
   small: SmallVoyage,
-  drawn: [Units; 3],
+  drawn: [[Units; 3]; 3],
 ) {
-  packs = drawn.map(count => Packs(count))
+  items = small.voyage().items
+  packs = List.filled_by(3, at => drawn[at][..items[at].offers.size].map(count => Packs(count)))
   expect outcome_of(plan.walk(small.voyage(), packs)) == model(small.voyage(), packs)
 }
 
-// `plenty` is more packs of any item than the voyage could eat.
-pub fn expect_right_size(voyage: Voyage, packs: [Packs], plenty: Packs) {
+// `plenty` is more packs of any offer than the voyage could eat.
+pub fn expect_right_size(voyage: Voyage, packs: [Mix], plenty: Packs) {
   plates = model(voyage, packs).plates
-  expect model(voyage, List.filled(packs.size, plenty)).plates == plates
-  expect model(voyage, packs.map(count => Packs(count + 1))).plates == plates
-  for at, count in packs {
-    if count == 0 { continue }
-    var fewer = copy packs
-    fewer[at] -= 1
-    expect model(voyage, fewer).plates != plates
+  expect model(voyage, packs.map(mix => List.filled(mix.size, plenty))).plates == plates
+  expect model(voyage, packs.map(mix => mix.map(count => Packs(count + 1)))).plates == plates
+  for at, mix in packs {
+    for row, count in mix {
+      if count == 0 { continue }
+      var fewer = copy packs
+      fewer[at][row] -= 1
+      expect model(voyage, fewer).plates != plates
+    }
   }
 }
 

@@ -1,75 +1,69 @@
 // Chooses how many packs to buy of each item.
 //
 // A first walk, with more of everything than could be eaten, shows which meals the dates allow.
-// Each item then gets the fewest packs that still supply those meals. Buying as things run out
+// Each item then gets the cheapest packs that still supply those meals. Buying as things run out
 // wouldn't do: by the time that long-lived stock is gone, a purchase may be past its date.
 import ./amounts { Amount }
 import ./galley { Meal }
 import ./locker { Draw, Locker, Lot, drawn_since, is_by_date, lasting }
-import ./mix { Packs }
+import ./mix { Gap, Mix, Packs, bought_for, closes, is_allowed, is_no_worse, packs_for, packs_of }
 import ./plan { Plan }
-import ./supply {
-  bought, day_count, eaten_in_all, is_log_of, is_walk, most_at_dawn, most_left, supplied,
-}
+import ./supply { day_count, eaten_in_all, is_log_of, is_walk, most_at_dawn, most_left, supplied }
 import ./turns { asked }
 import ./voyage { Item, Need, Voyage, needs_of }
 
 part proofs/order
 
-// With this many packs, there's enough of an item in date for the meals from each day on.
-spec fn is_enough(voyage: Voyage, item: Int, packs: Int, days: [List<Meal>]) -> Bool {
+// With these packs, there's enough of an item in date for the meals from each day on.
+spec fn is_enough(voyage: Voyage, item: Int, packs: [Packs], days: [List<Meal>]) -> Bool {
   0 <= item < voyage.items.size and every offset in 0..days.size {
     eaten_in_all(days[offset..], item)
       <= supplied(voyage.items[item], packs, voyage.schedule.departure + offset)
   }
 }
 
-spec fn is_fewest(voyage: Voyage, item: Int, packs: Int, days: [List<Meal>]) -> Bool {
+spec fn is_best(voyage: Voyage, item: Int, packs: [Packs], days: [List<Meal>]) -> Bool {
   is_enough(voyage, item, packs, days)
-    and (packs == 0 or not is_enough(voyage, item, packs - 1, days))
+    and is_allowed(voyage.items[item].offers, packs)
+    and every other: Mix {
+      if is_allowed(voyage.items[item].offers, other) and is_enough(voyage, item, other, days) {
+        is_no_worse(voyage.items[item].offers, packs, other)
+      }
+    }
 }
 
-// Returns the number of packs for each of the voyage's items.
-pub fn choose_packs(voyage: Voyage) -> List<Packs> {
+// Returns the mix to buy of each of the voyage's items.
+pub fn choose_packs(voyage: Voyage) -> List<Mix> {
   claim result.size == voyage.items.size
   claim every item, packs in result {
-    is_fewest(voyage, item, packs, plan.walk(voyage, ample_packs(voyage)).days)
+    is_best(voyage, item, packs, plan.walk(voyage, ample_packs(voyage)).days)
   }
 
-  ample = ample_packs(voyage)
-  Plan { days, lockers, .. } = plan.walk(voyage, ample)
+  lockers = plan.walk(voyage, ample_packs(voyage)).lockers
   List.filled_by(voyage.items.size, at => {
     item = voyage.items[at]
-    stock = Locker(item.stock)
-    gap = amount_to_buy(stock, lockers[at].draws)
-    packs = packs_for(item, gap)
-    proof closing_the_gap_is_fewest(
-      voyage,
-      at,
-      ample[at],
-      days,
-      stock.lots,
-      lockers[at].draws,
-      gap,
-      packs,
-    )
-    packs
+    mix.cheapest(item.offers, gaps_left(Locker(item.stock), lockers[at].draws))
   })
 }
 
 // The order is the right size: more packs would change no meal, and fewer of any item would.
 // It's about the runs that end, since a voyage that's large enough would overflow.
-pub proof fn order_is_right_size(voyage: Voyage, other: [Packs]) {
+pub proof fn order_is_right_size(voyage: Voyage, other: [Mix]) {
   require choose_packs(voyage) returns _ and plan.walk(voyage, choose_packs(voyage)) returns _
   require other.size == voyage.items.size and plan.walk(voyage, other) returns _
-  claim (plan.walk(voyage, other).days == plan.walk(voyage, choose_packs(voyage)).days)
-    == every item, packs in choose_packs(voyage) { other[item] >= packs }
+  claim if every item, packs in choose_packs(voyage) { holds_all(other[item], packs) } {
+    plan.walk(voyage, other).days == plan.walk(voyage, choose_packs(voyage)).days
+  }
 
-  chosen = choose_packs(voyage)
-  ample = ample_packs(voyage)
-  days = plan.walk(voyage, ample).days
-  same_walk(voyage, ample, days, chosen, plan.walk(voyage, chosen).days)
-  only_more_gives_same_walk(voyage, ample, days, chosen, other, plan.walk(voyage, other).days)
+  claim every item, packs in choose_packs(voyage) {
+    if holds_all(packs, other[item]) and other[item] != packs {
+      plan.walk(voyage, other).days != plan.walk(voyage, choose_packs(voyage)).days
+    }
+  }
+}
+
+spec fn holds_all(more: [Packs], fewer: [Packs]) -> Bool {
+  more.size == fewer.size and every at in 0..more.size { more[at] >= fewer[at] }
 }
 
 // What the voyage's first `count` days ask for of an item.
@@ -82,14 +76,17 @@ spec fn asked_in(voyage: Voyage, count: Int, item: Int) -> Int {
     + asked(needs_of(voyage, voyage.schedule.departure + count - 1), item)
 }
 
-spec fn is_ample(voyage: Voyage, packs: [Packs]) -> Bool {
+spec fn is_ample(voyage: Voyage, packs: [Mix]) -> Bool {
   packs.size == voyage.items.size and every at, item in voyage.items {
-    item.offer is none or bought(item, packs[at]) >= asked_in(voyage, day_count(voyage), at)
+    every row, offer in item.offers {
+      packs_of(packs[at], row) * offer.size >= asked_in(voyage, day_count(voyage), at)
+    }
   }
 }
 
-// Returns enough of each item to serve every need that lists it, as its own or as a substitute.
-fn ample_packs(voyage: Voyage) -> List<Packs> {
+// Returns enough of each offer to serve every need that lists its item, as its own or as a
+// substitute.
+fn ample_packs(voyage: Voyage) -> List<Mix> {
   claim is_ample(voyage, result)
 
   var most = List.filled(voyage.items.size, Amount(0))
@@ -101,7 +98,10 @@ fn ample_packs(voyage: Voyage) -> List<Packs> {
     add_asked(edit most, voyage.needs_on(day))
   }
 
-  List.filled_by(most.size, at => packs_for(voyage.items[at], most[at]))
+  List.filled_by(
+    most.size,
+    at => voyage.items[at].offers.map(offer => packs_for(most[at], offer.size)),
+  )
 }
 
 fn add_asked(edit totals: [Amount], needs: [Need]) {
@@ -115,43 +115,44 @@ fn add_asked(edit totals: [Amount], needs: [Need]) {
   }
 }
 
-// What's eaten from any day on has to come from the purchase, or from stock that's still good on
-// that day. So the purchase is the largest gap between the two. The draws are in order of date.
-fn amount_to_buy(stock: Locker, draws: [Draw]) -> Amount {
-  claim is_largest_gap(result, stock.lots, draws)
+// What's eaten from any day on has to come from the purchases, or from stock that's still good on
+// that day. The draws are in order of date.
+fn gaps_left(stock: Locker, draws: [Draw]) -> List<Gap> {
+  claim are_gaps(result, stock.lots, draws, 0)
 
-  var eaten_from_then: Amount = 0, largest_gap: Amount = 0
+  var eaten_from_then: Amount = 0, gaps = List<Gap>()
   for at, draw in reverse draws {
     invariant eaten_from_then == draws[at..].sum(later => later.amount)
-    invariant every i in at..draws.size { gap_from(stock.lots, draws, i) <= largest_gap }
-    invariant largest_gap == 0
-      or any i in at..draws.size { gap_from(stock.lots, draws, i) == largest_gap }
+    invariant are_gaps(gaps, stock.lots, draws, at)
 
     eaten_from_then += draw.amount
-    largest_gap = max(largest_gap, eaten_from_then - stock.good_on(draw.day))
+    amount = eaten_from_then - stock.good_on(draw.day)
+    if amount > 0 { gaps.push(Gap { since: draw.day, amount }) }
   }
 
-  largest_gap
+  gaps
 }
 
-spec fn is_largest_gap(gap: Int, stock: [Lot], draws: [Draw]) -> Bool {
-  every at in 0..draws.size { gap_from(stock, draws, at) <= gap }
-    and (gap == 0 or any at in 0..draws.size { gap_from(stock, draws, at) == gap })
+// These are the gaps that the stock leaves at each draw from `first` on.
+spec fn are_gaps(gaps: [Gap], stock: [Lot], draws: [Draw], first: Int) -> Bool {
+  require 0 <= first
+
+  every at in first..draws.size {
+    gap_from(stock, draws, at) <= 0 or any gap in gaps { is_gap_at(gap, stock, draws, at) }
+  }
+    and every gap in gaps {
+      any at in first..draws.size { is_gap_at(gap, stock, draws, at) }
+    }
+}
+
+spec fn is_gap_at(gap: Gap, stock: [Lot], draws: [Draw], at: Int) -> Bool {
+  require 0 <= at < draws.size
+
+  gap.since == draws[at].day and gap.amount == gap_from(stock, draws, at)
 }
 
 spec fn gap_from(stock: [Lot], draws: [Draw], at: Int) -> Int {
   require 0 <= at < draws.size
 
   draws[at..].sum(draw => draw.amount) - lasting(stock, draws[at].day)
-}
-
-fn packs_for(item: Item, amount: Amount) -> Packs {
-  claim if item.offer is some(offer) {
-    (result - 1) * offer.size < amount <= result * offer.size
-  } else {
-    result == 0
-  }
-
-  offer = item.offer else return 0
-  amount.div_round(offer.size, :ceiling) else never
 }

@@ -2,7 +2,7 @@
 import ./amounts { Amount }
 import ./galley { Meal, drawn, eaten, in_date, unfed }
 import ./locker { Day, Draw, Locker, Lot, drawn_since }
-import ./mix { Packs }
+import ./mix { Mix, Packs }
 import ./supply {
   bought, eaten_in_all, holds_most, is_log_of, is_walk, most_at_dawn, most_left, supplied,
   went_by_preference,
@@ -24,22 +24,30 @@ pub data Plan {
 // Where all of an item came from, and where it went by the last day's end.
 pub data Account { stock: Amount, bought: Amount, used: Amount, spoiled: Amount, left: Amount }
 
-fn load(item: Item, packs: Packs) -> Locker {
-  claim result.received == item.stock.sum(lot => lot.amount) + bought(item, packs)
-  claim drawn(result) == 0 and result.draws.is_empty()
-  claim every lot in result.lots {
-    item.stock.has(lot) or (item.offer is some(offer) and lot.use_by == offer.use_by)
-  }
+// Each offer makes a lot with its own date.
+fn purchases(item: Item, mix: [Packs]) -> List<Lot> {
+  require mix.size == item.offers.size
 
-  // Every lot that's aboard keeps its own date, and so does the purchase.
-  claim every date: Day { in_date(result, date) == supplied(item, packs, date) }
-
-  offer = item.offer else return Locker(item.stock)
-  Locker(item.stock + [Lot { use_by: offer.use_by, amount: packs * offer.size }])
+  List.filled_by(mix.size, at => {
+    Lot { use_by: item.offers[at].use_by, amount: mix[at] * item.offers[at].size }
+  })
 }
 
-// `packs` has the number to buy of each item.
-pub fn walk(voyage: Voyage, packs: [Packs]) -> Plan {
+fn load(item: Item, mix: [Packs]) -> Locker {
+  claim result.received == item.stock.sum(lot => lot.amount) + bought(item, mix)
+  claim drawn(result) == 0 and result.draws.is_empty()
+  claim every lot in result.lots {
+    item.stock.has(lot) or item.offers.any(offer => lot.use_by == offer.use_by)
+  }
+
+  // Every lot that's aboard keeps its own date, and so does each purchase.
+  claim every date: Day { in_date(result, date) == supplied(item, mix, date) }
+
+  Locker(item.stock + purchases(item, mix))
+}
+
+// `packs` has the mix to buy of each item.
+pub fn walk(voyage: Voyage, packs: [Mix]) -> Plan {
   require packs.size == voyage.items.size
 
   // No day is skipped, and each has a meal for every one of its needs.
@@ -155,10 +163,10 @@ pub fn Plan.short_day_count(self) -> Int {
   @days.count(meals => meals.any(meal => meal.missing > 0))
 }
 
-fn account_of(item: Item, packs: Packs, locker: Locker, last_day: Day) -> Account {
+fn account_of(item: Item, mix: [Packs], locker: Locker, last_day: Day) -> Account {
   Account {
     stock: item.stock.sum(lot => lot.amount),
-    bought: if item.offer is some(offer) { packs * offer.size } else { 0 },
+    bought: purchases(item, mix).sum(lot => lot.amount),
     used: locker.used(),
     spoiled: locker.spoiled_on(last_day),
     left: locker.good_on(last_day),

@@ -5,13 +5,12 @@ import ./amounts { Amount }
 import ./figures
 import ./galley { Meal, unfed }
 import ./locker { Day }
-import ./mix { Packs }
+import ./mix { Mix, Packs }
 import ./plan { Account, Plan }
 import ./slips
-import ./supply { bought }
 import ./voyage { DayCount, Item, Menu, Schedule, Voyage }
 
-pub fn write(voyage: Voyage, packs: [Packs], walked: Plan) -> Text {
+pub fn write(voyage: Voyage, packs: [Mix], walked: Plan) -> Text {
   sections = [
     summary(voyage, walked),
     to_check(voyage),
@@ -139,37 +138,43 @@ fn shortage(voyage: Voyage, meal: Meal) -> List<Text> {
     "{meal.missing} of {meal.need.servings}",
     figures.text(figures.rounded_up(wanted.amount * meal.missing)),
     item.measure.unit,
-    if item.offer is none { "not in the catalog" } else { "past its shelf life" },
+    if item.offers.is_empty() { "not in the catalog" } else { "past its shelf life" },
   ]
 }
 
-fn order(items: [Item], packs: [Packs]) -> Text {
+fn order(items: [Item], packs: [Mix]) -> Text {
   rows = order_rows(items, packs)
   if rows.is_empty() { return "ORDER\nNothing to order.\n" }
   section("ORDER", ["Supplier", "Item", "Packs", "Pack"], rows, numbers: [2])
 }
 
-fn order_rows(items: [Item], packs: [Packs]) -> List<List<Text>> {
+fn order_rows(items: [Item], packs: [Mix]) -> List<List<Text>> {
   require packs.size == items.size
 
   // All that the plan buys has a row, and nothing else has.
-  claim result.size == range_list(0, items.size).count(at => bought(items[at], packs[at]) > 0)
+  claim result.size == packs.sum(mix => mix.count(count => count > 0))
   claim every at, item in items {
-    if bought(item, packs[at]) > 0 { result.any(row => orders(row, item, packs[at])) }
+    every row, count in packs[at] {
+      if count > 0 { result.any(cells => orders(cells, item, row, count)) }
+    }
   }
 
   var rows = List<List<Text>>()
   for at, item in items {
-    if item.offer is some(offer) and packs[at] > 0 {
-      rows.push([offer.supplier, item.name, "{packs[at]}", offer.pack])
+    for row, count in packs[at] {
+      offer = item.offers[row]
+      if count > 0 {
+        rows.push([offer.supplier, item.name, "{count}", offer.pack])
+      }
     }
   }
 
   by_names(rows)
 }
 
-spec fn orders(row: [Text], item: Item, packs: Packs) -> Bool {
-  item.offer is some(offer) and row == [offer.supplier, item.name, "{packs}", offer.pack]
+spec fn orders(cells: [Text], item: Item, row: Int, packs: Packs) -> Bool {
+  item.offers.get(row) is some(offer)
+    and cells == [offer.supplier, item.name, "{packs}", offer.pack]
 }
 
 data Spell { first: Day, last: Day, servings: Int }

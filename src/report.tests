@@ -10,13 +10,13 @@ fn kale_and_peas(kale: Item, peas: Item) -> Voyage {
   found
 }
 
-fn report_on(voyage: Voyage, packs: [Packs]) -> Text {
+fn report_on(voyage: Voyage, packs: [Mix]) -> Text {
   write(voyage, packs, plan.walk(voyage, packs))
 }
 
 test "each short day is named, with what is missing" {
   found = kale_and_peas(item([], (4, 5 * one)), item([(99, one * 7 / 2)]))
-  expect report_on(found, [2, 0]) == """
+  expect report_on(found, [[2], []]) == """
     Departs 1970-01-02, due 1970-01-09, with 2 reserve days.
     Meals for a crew of 2, over 10 days.
     3 days cannot be supplied.
@@ -44,7 +44,7 @@ test "each short day is named, with what is missing" {
 }
 
 test "a ship that has enough orders nothing" {
-  expect report_on(kale_and_peas(item([(99, 21 * one)]), item([], (99, one))), [0, 0]) == """
+  expect report_on(kale_and_peas(item([(99, 21 * one)]), item([], (99, one))), [[], [0]]) == """
     Departs 1970-01-02, due 1970-01-09, with 2 reserve days.
     Meals for a crew of 2, over 10 days.
     Every day's menus are supplied.
@@ -62,14 +62,14 @@ test "a ship that has enough orders nothing" {
 test "a day that the menus leave empty is named" {
   var found = kale_and_peas(item([]), item([]))
   found.menus[0].cycle_days = 2
-  text = report_on(found, [0, 0])
+  text = report_on(found, [[], []])
   expect text.count("No menu lists anything") == 5 and text.contains("anything for 1970-01-03.\n")
   expect text.count("not in the catalog") == 5
 }
 
 test "a single pack is on the order" {
   found = kale_and_peas(item([], (4, 8 * one)), item([], (99, 6 * one)))
-  expect report_on(found, [1, 1]).contains("""
+  expect report_on(found, [[1], [1]]).contains("""
     ORDER
     Supplier  Item  Packs  Pack
     supplier  kale      1  pack
@@ -82,7 +82,7 @@ test "everything that is short on a day is listed, and the day counts once" {
   var found = kale_and_peas(item([(9, 18 * one)]), item([(9, 9 * one)]))
   peas = voyage.Ingredient { cycle_day: 1, wanted: voyage.Portion { item: 1, amount: one / 2 } }
   found.menus[0].ingredients.push(peas)
-  expect report_on(found, [0, 0]).contains("""
+  expect report_on(found, [[], []]).contains("""
     1 day cannot be supplied.
 
     CANNOT BE SUPPLIED
@@ -96,7 +96,7 @@ test "everything that is short on a day is listed, and the day counts once" {
 
 test "stock that is never touched is among the leftovers" {
   found = kale_and_peas(item([(99, 20 * one)]), item([(99, 3 * one)]))
-  expect report_on(found, [0, 0]).ends_with("""
+  expect report_on(found, [[], []]).ends_with("""
     kale  kg    20.000   0.000  20.000    0.000  0.000            4.000
     Peas  kg     3.000   0.000   0.000    0.000  3.000            3.000
 
@@ -106,5 +106,5 @@ test "stock that is never touched is among the leftovers" {
 test "a shortage of less than a gram doesn't print as nothing" {
   var found = kale_and_peas(item([]), item([]))
   found.menus[0].ingredients[0].wanted.amount = 1
-  expect report_on(found, [0, 0]).count("2 of 2     0.001  kg") == 10
+  expect report_on(found, [[], []]).count("2 of 2     0.001  kg") == 10
 }

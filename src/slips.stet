@@ -33,14 +33,14 @@ pub fn gaps(menu: Menu, schedule: Schedule) -> List<DayCount> {
 // was named only as an ingredient, or among the substitutes.
 pub fn unknown_items(trip: Voyage) -> List<Size> {
   claim every at, item in trip.items {
-    result.has(at) == (item.stock.is_empty() and item.offer is none)
+    result.has(at) == (item.stock.is_empty() and item.offers.is_empty())
   }
 
   claim is_rising(result)
 
   var found = List<Size>()
   for at, item in trip.items {
-    if item.stock.is_empty() and item.offer is none { found.push(at) }
+    if item.stock.is_empty() and item.offers.is_empty() { found.push(at) }
   }
 
   found

@@ -2,30 +2,29 @@
 // They're only for proofs, so nothing here is built.
 import ./galley { Meal, eaten, in_date, own_item_came_first, substitutes_were_tried }
 import ./locker { Day, Draw, Locker, drawn_since, is_by_date, lasting }
-import ./mix { Packs }
+import ./mix { Mix, Packs, bought_for, packs_of }
 import ./turns
 import ./voyage { Item, Portion, Voyage, needs_of }
 
-pub spec fn bought(item: Item, packs: Int) -> Int {
-  if item.offer is some(offer) { packs * offer.size } else { 0 }
+pub spec fn bought(item: Item, mix: [Packs]) -> Int {
+  range_list(0, item.offers.size).sum(at => packs_of(mix, at) * item.offers[at].size)
 }
 
 pub spec fn eaten_in_all(days: [List<Meal>], item: Int) -> Int {
   days.sum(meals => meals.sum(meal => eaten(meal, item)))
 }
 
-// How much of an item's stock and purchase is still good on `date`, if none of it is eaten.
-pub spec fn supplied(item: Item, packs: Int, date: Int) -> Int {
-  claim result >= 0 or packs < 0
+// How much of an item's stock and purchases is still good on `date`, if none of it is eaten.
+pub spec fn supplied(item: Item, mix: [Packs], date: Int) -> Int {
+  claim result >= 0
 
-  is_purchase_good = item.offer is some(offer) and date <= offer.use_by
-  lasting(item.stock, date) + if is_purchase_good { bought(item, packs) } else { 0 }
+  lasting(item.stock, date) + bought_for(item.offers, mix, date)
 }
 
 // The most of an item that could still be good after these days' meals, whichever lots they came
 // from. Each morning, that's no more than there was the night before, nor than was supplied with so
 // late a date. There's less if a lot is ever eaten before one that expires sooner.
-pub spec fn most_left(voyage: Voyage, packs: [Packs], days: [List<Meal>], item: Int) -> Int {
+pub spec fn most_left(voyage: Voyage, packs: [Mix], days: [List<Meal>], item: Int) -> Int {
   require 0 <= item < voyage.items.size == packs.size
 
   claim result
@@ -50,7 +49,7 @@ pub spec fn most_left(voyage: Voyage, packs: [Packs], days: [List<Meal>], item: 
 }
 
 // The most of an item that could be in date on the morning after these days.
-pub spec fn most_at_dawn(voyage: Voyage, packs: [Packs], days: [List<Meal>], item: Int) -> Int {
+pub spec fn most_at_dawn(voyage: Voyage, packs: [Mix], days: [List<Meal>], item: Int) -> Int {
   require 0 <= item < voyage.items.size == packs.size
 
   in_date_today = supplied(voyage.items[item], packs[item], voyage.schedule.departure + days.size)
@@ -62,7 +61,7 @@ pub spec fn day_count(voyage: Voyage) -> Int {
 }
 
 // Each day's meals follow from its needs, and from what the days before it left in date.
-pub spec fn is_walk(voyage: Voyage, packs: [Packs], days: [List<Meal>]) -> Bool {
+pub spec fn is_walk(voyage: Voyage, packs: [Mix], days: [List<Meal>]) -> Bool {
   packs.size == voyage.items.size
     and days.size <= day_count(voyage)
     and every offset, meals in days {
@@ -75,14 +74,14 @@ pub spec fn is_walk(voyage: Voyage, packs: [Packs], days: [List<Meal>]) -> Bool 
 }
 
 // No choice of lots would have left a serving of this portion in date after these days' meals.
-spec fn ran_out(voyage: Voyage, packs: [Packs], days: [List<Meal>], portion: Portion) -> Bool {
+spec fn ran_out(voyage: Voyage, packs: [Mix], days: [List<Meal>], portion: Portion) -> Bool {
   portion.item < voyage.items.size == packs.size
     and most_left(voyage, packs, days, portion.item) < portion.amount
 }
 
 // On the last of these days, each meal turned to a substitute, or went without, only once all
 // that's listed before had run out.
-pub spec fn went_by_preference(voyage: Voyage, packs: [Packs], days: [List<Meal>]) -> Bool {
+pub spec fn went_by_preference(voyage: Voyage, packs: [Mix], days: [List<Meal>]) -> Bool {
   meals = days.last() else return true
   every meal in meals {
     own_item_came_first(meal, portion => ran_out(voyage, packs, days, portion))
@@ -93,7 +92,7 @@ pub spec fn went_by_preference(voyage: Voyage, packs: [Packs], days: [List<Meal>
 // After these days' meals, the locker has all that it could have, for that day and each later one.
 pub spec fn holds_most(
   voyage: Voyage,
-  packs: [Packs],
+  packs: [Mix],
   days: [List<Meal>],
   item: Int,
   locker: Locker,

@@ -24,7 +24,8 @@ pub type Price = Int where 0 <= it <= 100_000_000
 // How an item is sold. `pack` is in the supplier's words, as in "case, 24 x 400 g".
 pub data Offer { supplier: Text, pack: Text, size: PositiveAmount, use_by: Day, price: Price = 0 }
 
-pub data Item { name: Text, measure: Measure, stock: List<Lot> = [], offer: Offer? = none }
+// The offers are in the order of the catalog's rows.
+pub data Item { name: Text, measure: Measure, stock: List<Lot> = [], offers: List<Offer> = [] }
 
 // What one person gets of the item at this position in `Voyage.items`.
 pub data Portion { item: Size, amount: PositiveAmount }

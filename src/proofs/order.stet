@@ -1,82 +1,12 @@
 // Shows that the order is the right size.
 part of order
 
-// The fewest packs that close the largest gap are the fewest that supply the meals.
-proof fn closing_the_gap_is_fewest(
-  voyage: Voyage,
-  item: Int,
-  ample: Int,
-  days: [List<Meal>],
-  stock: [Lot],
-  draws: [Draw],
-  gap: Int,
-  packs: Int,
-) {
-  require is_enough(voyage, item, ample, days) and gap >= 0
-  require is_permutation(stock, voyage.items[item].stock)
-  require is_log_of(draws, voyage.schedule.departure, days, item)
-  require is_largest_gap(gap, stock, draws)
-  require if voyage.items[item].offer is some(offer) {
-    (packs - 1) * offer.size < gap <= packs * offer.size
-  } else {
-    packs == 0
-  }
-
-  claim is_fewest(voyage, item, packs, days)
-
-  departure = voyage.schedule.departure
-  prove every offset in 0..days.size {
-    eaten_in_all(days[offset..], item) <= supplied(voyage.items[item], packs, departure + offset)
-  } by {
-    no_gap_is_larger(stock, draws, gap, departure + offset)
-  }
-
-  if packs != 0
-      and range_list(0, draws.size).first_where(at => gap_from(stock, draws, at) == gap)
-        is some(at) {
-    day = draws[at].day
-    prove drawn_since(draws, day) >= drawn_since(draws[at..], day)
-  }
-}
-
-proof fn no_gap_is_larger(stock: [Lot], draws: [Draw], gap: Int, date: Int) {
-  require is_largest_gap(gap, stock, draws) and gap >= 0
-  claim drawn_since(draws, date) <= lasting(stock, date) + gap
-
-  if draws.find_where(draw => date <= draw.day) is some(at) {
-    prove drawn_since(draws[..at], date) == 0
-    prove drawn_since(draws[at..], date) <= draws[at..].sum(draw => draw.amount)
-  }
-}
-
-proof fn only_more_gives_same_walk(
-  voyage: Voyage,
-  ample: [Packs],
-  days: [List<Meal>],
-  fewest: [Packs],
-  other: [Packs],
-  other_days: [List<Meal>],
-) {
-  require is_ample(voyage, ample) and is_walk(voyage, ample, days)
-  require is_walk(voyage, other, other_days)
-    and other_days.size == days.size
-    and fewest.size == other.size
-  require every item, packs in fewest { is_fewest(voyage, item, packs, days) }
-  require every item, packs in other { is_enough(voyage, item, packs, other_days) }
-  claim (other_days == days) == every item, packs in fewest { other[item] >= packs }
-
-  // With fewer packs of some item, there isn't enough of it for the same meals. That needs no step.
-  if range_list(0, other.size).all(item => other[item] >= fewest[item]) {
-    same_walk(voyage, ample, days, other, other_days)
-  }
-}
-
 // An order that holds enough for the ample order's meals gives those very meals.
 proof fn same_walk(
   voyage: Voyage,
-  ample: [Packs],
+  ample: [Mix],
   days: [List<Meal>],
-  packs: [Packs],
+  packs: [Mix],
   other_days: [List<Meal>],
 ) {
   require is_ample(voyage, ample) and is_walk(voyage, ample, days)
@@ -96,9 +26,9 @@ proof fn same_walk(
 
 proof fn same_day(
   voyage: Voyage,
-  ample: [Packs],
+  ample: [Mix],
   days: [List<Meal>],
-  packs: [Packs],
+  packs: [Mix],
   other_days: [List<Meal>],
   today: Int,
 ) {
@@ -124,7 +54,7 @@ proof fn same_day(
   turns.same_meals(days[today], with_ample, other_days[today], with_packs)
 }
 
-proof fn enough_lasts(voyage: Voyage, packs: [Packs], days: [List<Meal>], today: Int, item: Int) {
+proof fn enough_lasts(voyage: Voyage, packs: [Mix], days: [List<Meal>], today: Int, item: Int) {
   require 0 <= today < days.size and 0 <= item < packs.size == voyage.items.size
   require is_enough(voyage, item, packs[item], days)
   claim days[today].sum(meal => galley.eaten(meal, item))
@@ -141,8 +71,8 @@ proof fn enough_lasts(voyage: Voyage, packs: [Packs], days: [List<Meal>], today:
 // While an ample purchase is in date, it can't run out. After that, no order would leave more.
 proof fn ample_lasts(
   voyage: Voyage,
-  ample: [Packs],
-  packs: [Packs],
+  ample: [Mix],
+  packs: [Mix],
   days: [List<Meal>],
   today: Int,
   item: Int,
@@ -169,7 +99,7 @@ proof fn ample_lasts(
   prove lasting(voyage.items[item].stock, departure + today) >= 0
 }
 
-proof fn eaten_is_asked(voyage: Voyage, packs: [Packs], days: [List<Meal>], count: Int, item: Int) {
+proof fn eaten_is_asked(voyage: Voyage, packs: [Mix], days: [List<Meal>], count: Int, item: Int) {
   require is_walk(voyage, packs, days) and 0 <= count <= days.size and 0 <= item < packs.size
   claim eaten_in_all(days[..count], item) <= asked_in(voyage, count, item)
 

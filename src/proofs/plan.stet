@@ -3,7 +3,7 @@ part of plan
 
 proof fn still_holds_most(
   voyage: Voyage,
-  packs: [Packs],
+  packs: [Mix],
   days: [List<Meal>],
   meals: [Meal],
   item: Int,
@@ -51,7 +51,7 @@ proof fn still_is_log(
 
 proof fn still_is_walk(
   voyage: Voyage,
-  packs: [Packs],
+  packs: [Mix],
   days: [List<Meal>],
   meals: [Meal],
   at_dawn: [Locker],
