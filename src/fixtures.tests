@@ -1,7 +1,8 @@
 // Small voyages for tests. Amounts are bare numbers, and the ship departs on day 1.
 import ./amounts { Amount }
 import ./locker { Day, Lot }
-import ./voyage { CrewCount, Ingredient, Item, Menu, Offer, Portion, Price, Schedule, Voyage }
+import ./money { Price }
+import ./voyage { CrewCount, Ingredient, Item, Menu, Offer, Portion, Schedule, Voyage }
 
 pub fn offer(use_by: Day, size: Amount, price: Price = 0) -> Offer {
   Offer { supplier: "supplier", pack: "pack", size, use_by, price }

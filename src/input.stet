@@ -23,18 +23,18 @@ CrewRow is csv.Csv
 MenuRow is csv.Csv
 IngredientRow is csv.Csv
 
-pub fn read_voyage(texts: Texts, schedule: Schedule) -> Voyage {
+pub fn read_voyage(texts: Texts, schedule: Schedule, is_priced: Bool = false) -> Voyage {
   departure = time.Date.from_day_number(schedule.departure)
   crew = read_crew(texts.crew, departure)
 
   var known = Items()
-  known.read_catalog(texts.catalog, departure)
+  known.read_catalog(texts.catalog, departure, is_priced)
   known.read_stock(texts.stock)
   known.read_substitutes(texts.substitutes)
 
   var menus = read_menus(texts.menus)
   read_ingredients(texts.ingredients, edit menus, edit known)
-  Voyage { schedule, crew, menus: menus.values(), items: known.list }
+  Voyage { schedule, crew, menus: menus.values(), items: known.list, is_priced }
 }
 
 fn read_crew(text: Str, departure: time.Date) -> List<CrewCount> {

@@ -4,8 +4,12 @@ import time
 import unicode
 import ./amounts { Quantity }
 import ./locker { Day, Lot, no_date }
+import ./money
 import ./sheet { Place }
 import ./voyage { Item, Offer, Portion, PositiveAmount }
+
+// The most rows that an item may have in the catalog.
+const max_offers = 10
 
 pub type Name = Text where not it.is_blank(), "can't be blank"
 
@@ -31,23 +35,51 @@ pub type Items {
 pub fn Items.new() -> Items { Items {} }
 
 // The order is loaded on the day of departure, which is the first of its shelf life.
-pub fn Items.read_catalog(edit self, text: Str, departure: time.Date) {
-  for (place, row) in sheet.rows<CatalogRow>(:catalog, text) {
+pub fn Items.read_catalog(edit self, text: Str, departure: time.Date, is_priced: Bool) {
+  rows = sheet.rows<CatalogRow>(:catalog, text)
+  prices: List<Text> = if is_priced { sheet.cells_under(:catalog, text, "price") } else { [] }
+  var suppliers = Map<Text, Text>()
+  for at, (place, row) in rows {
     pack = @read_portion(place, row.item, "contents", row.contents)
-    if not @list[pack.item].offers.is_empty() {
-      fail place.mistake("{row.item} is listed twice, so keep only the pack to order")
+    edit offers = @list[pack.item].offers
+    if not is_priced and not offers.is_empty() {
+      fail place.mistake(
+        "{row.item} is listed twice, so keep only the pack to order, or use --cheapest"
+      )
     }
 
     use_by = shelf_life_end(row.shelf_days, departure)
       else fail place.mistake("shelf_days: must be a number of days from 1, or the word none")
 
-    @list[pack.item].offers.push(Offer {
+    var offer = Offer {
       supplier: row.supplier,
       pack: "{row.pack}, {row.contents}",
       size: pack.amount,
       use_by,
-    })
+    }
+
+    if is_priced {
+      offer.supplier = suppliers.get_or_insert(unicode.name_key(row.supplier), row.supplier)
+      offer.price = money.parse_price(prices[at]) else fail place.mistake(
+        "price: must be a number from 0.01 to 1000000, with at most two decimals"
+      )
+    }
+
+    if offers.any(other => is_same_pack(offer, other)) {
+      fail place.mistake("{row.item} is listed twice with this supplier, pack and contents")
+    }
+
+    if offers.size == max_offers {
+      fail place.mistake("{row.item} has more than {max_offers} rows")
+    }
+
+    offers.push(offer)
   }
+}
+
+// Each supplier has been given one spelling by now.
+fn is_same_pack(offer: Offer, other: Offer) -> Bool {
+  offer.supplier == other.supplier and unicode.name_key(offer.pack) == unicode.name_key(other.pack)
 }
 
 pub fn Items.read_stock(edit self, text: Str) {

@@ -6,6 +6,7 @@ fn items_from(catalog: Str = "", stock: Str = "", substitutes: Str = "") -> Item
   items.read_catalog(
     "item,supplier,pack,contents,shelf_days\n{catalog}",
     time.Date.from_day_number(10),
+    is_priced: false,
   )
   items.read_stock("item,amount,use_by\n{stock}")
   items.read_substitutes("item,amount,substitute,substitute_amount\n{substitutes}")
@@ -44,7 +45,7 @@ test "a substitute's portion can't vanish or pass the limit" {
 
 test "mistakes in the catalog" {
   expect complaint("Rice,A,sack,5 kg,none\nrice,B,bag,1 kg,9")
-    == "catalog.csv, line 3: rice is listed twice, so keep only the pack to order"
+    == "catalog.csv, line 3: rice is listed twice, so keep only the pack to order, or use --cheapest"
   expect complaint("Rice,A,sack,0 kg,9") == "catalog.csv, line 2: contents: must be more than 0"
   expect complaint(" ,A,sack,5 kg,9") == "catalog.csv, line 2: item: can't be blank"
   expect complaint("Rice,A,sack,5 kg,{each("", "0", "-1", "1.5", "99999999999")}")
@@ -65,4 +66,75 @@ test "mistakes in the substitutes" {
     == "substitutes.csv, line 2: a can't replace itself"
   expect complaint(substitutes: "a,1 kg,b,1 kg\na,1 kg,b,2 kg")
     == "substitutes.csv, line 3: b is already a substitute for a"
+}
+
+const priced_headings = "item,supplier,pack,contents,shelf_days,price"
+
+fn offers_in(text: Str, is_priced: Bool = true) -> List<Offer> {
+  var items = Items()
+  items.read_catalog(text, time.Date.from_day_number(10), is_priced)
+  items.list.flat_map(item => item.offers)
+}
+
+fn priced_complaint(rows: Str, headings: Str = priced_headings) -> Text {
+  _ = offers_in("{headings}\n{rows}") catch mistake { return mistake.describe() }
+  "accepted"
+}
+
+test "each of an item's rows has its own pack, date and price" {
+  rows = "Milk,Dairy,crate,6 x 2 l,4,18\n\nMILK,Grocer,carton,10 l,none, 30.5"
+  expect offers_in("{priced_headings}\n{rows}") == [
+    Offer { supplier: "Dairy", pack: "crate, 6 x 2 l", size: 12 * one, use_by: 13, price: 1800 },
+    Offer {
+      supplier: "Grocer",
+      pack: "carton, 10 l",
+      size: 10 * one,
+      use_by: no_date,
+      price: 3050,
+    },
+  ]
+}
+
+test "suppliers are spelled as they first were, but only if the prices are read" {
+  text = "{priced_headings}\nRice,Émile  Ltd,bag,1 kg,9,1\nOats,éMILE LTD,bag,1 kg,9,1"
+  expect offers_in(text).map(offer => offer.supplier) == ["Émile Ltd", "Émile Ltd"]
+  expect offers_in(text, is_priced: false).map(offer => offer.supplier)
+    == ["Émile Ltd", "éMILE LTD"]
+}
+
+test "prices that aren't read can't be mistakes" {
+  text = "{priced_headings},price\nRice,A,bag,1 kg,9,ask,"
+  expect offers_in(text, is_priced: false).map(offer => offer.price) == [0]
+}
+
+test "mistakes in the prices" {
+  expect priced_complaint("Rice,A,sack,5 kg,9,1\nOats,A,bag,1 kg,9,{each("", "0", "1.005")}")
+    == "catalog.csv, line 3: price: must be a number from 0.01 to 1000000, with at most two decimals"
+  expect priced_complaint("Rice,A,sack,5 kg,9", "\nitem,supplier,pack,contents,shelf_days")
+    == "catalog.csv, line 2: there's no price column"
+  expect priced_complaint("1,Rice,A,sack,5 kg,9,2", "Price,{priced_headings}")
+    == "catalog.csv, line 1: two columns have the same name"
+}
+
+test "a row can't repeat an earlier one's item, supplier, pack and contents" {
+  earlier = "Rice,Mill,sack,25 kg,9,40\nRice,Mill,bag,5 kg,9,10"
+  expect priced_complaint("{earlier}\nrice,MILL,Sack,25 KG,none,38")
+    == "catalog.csv, line 4: rice is listed twice with this supplier, pack and contents"
+
+  other = each(
+    "Oats,Mill,sack,25 kg",
+    "Rice,B,sack,25 kg",
+    "Rice,Mill,bag,25 kg",
+    "Rice,Mill,sack,5 x 5 kg",
+  )
+  expect priced_complaint("{earlier}\n{other},9,40") == "accepted"
+}
+
+test "an item may have ten rows, and no more" {
+  ten = List
+    .filled_by(10, at => "Rice,A,sack,{at + 1} kg,9,1\nOats,A,sack,{at + 1} kg,9,1\n")
+    .join("")
+  expect priced_complaint(ten) == "accepted"
+  expect priced_complaint(ten + "Rice,B,bag,1 kg,9,1")
+    == "catalog.csv, line 22: Rice has more than 10 rows"
 }

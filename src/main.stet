@@ -15,10 +15,11 @@ type ReserveDays = Int where it >= 0, "can't be negative"
 
 // Works out a ship's provisions order. Exits with 1 if any day can't be supplied.
 data Options {
-  folder: cli.File,           // has crew, menus, ingredients, stock, catalog and substitutes.csv
-  depart: time.Date,          // the first day to feed, when the order is aboard
-  arrive: time.Date,          // the day that the ship is due at its next supply port
+  folder: cli.File,  // has crew, menus, ingredients, stock, catalog and substitutes.csv
+  depart: time.Date,  // the first day to feed, when the order is aboard
+  arrive: time.Date,  // the day that the ship is due at its next supply port
   reserve_days: ReserveDays,  // how many more days to feed, in case it's late
+  cheapest: Bool,  // read the catalog's prices, and order each item's cheapest mix of packs
 }
   where depart <= arrive, "--arrive is before --depart",
     reserve_days < max_voyage_days - (arrive.day_number() - depart.day_number()),
@@ -77,7 +78,7 @@ fn main() -> u8 {
   }
 
   // A voyage that was read gets its report.
-  claim after input.read_voyage(_, _) returned trip { report.write(trip, _, _) returned _ }
+  claim after input.read_voyage(_, _, _) returned trip { report.write(trip, _, _) returned _ }
 
   // The report is of the chosen order, and of the walk with that order aboard.
   claim before report.write(trip, packs, walked) {
@@ -97,7 +98,9 @@ fn main() -> u8 {
     else return cli.report(cli.invalid("provisions", "--reserve-days runs past the year 9999"))
 
   texts = read_texts(options.folder.path()) catch e { return report_error(2, e.unquoted()) }
-  trip = input.read_voyage(texts, schedule) catch e { return report_error(2, e.describe()) }
+  trip = input.read_voyage(texts, schedule, options.cheapest) catch e {
+    return report_error(2, e.describe())
+  }
 
   packs = order.choose_packs(trip)
   walked = plan.walk(trip, packs)

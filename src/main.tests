@@ -64,7 +64,7 @@ fn with_rows(rows: Rows, scene: fn()) {
     write_file("ship/menus.csv", "menu,cycle_days,day_one\n{rows.menus}")
     write_file("ship/ingredients.csv", "menu,day,item,per_person\n{rows.ingredients}")
     write_file("ship/stock.csv", "item,amount,use_by\n{rows.stock}")
-    write_file("ship/catalog.csv", "item,supplier,pack,contents,shelf_days\n{rows.catalog}")
+    write_file("ship/catalog.csv", "{rows.catalog_headings}\n{rows.catalog}")
     write_file(
       "ship/substitutes.csv",
       "item,amount,substitute,substitute_amount\n{rows.substitutes}",
@@ -78,6 +78,7 @@ data Rows {
   menus: Str = "Lunch,1,2027-02-01",
   ingredients: Str = "Lunch,1,Rice,100 g",
   stock: Str = "",
+  catalog_headings: Str = "item,supplier,pack,contents,shelf_days",
   catalog: Str = "Rice,Grocer,sack,25 kg,none",
   substitutes: Str = "",
 }
@@ -497,6 +498,33 @@ test "a mistake in a file gives 2, and no order" with scenarios {
       exit_code: 2,
       stderr: "provisions: crew.csv, line 2: crew: must be 0 to 100000\n",
     }
+  })
+}
+
+const priced = Rows {
+  menus: "Daily,1,2027-02-01",
+  ingredients: "Daily,1,Rice,290 g",
+  catalog_headings: "item,supplier,pack,contents,shelf_days,price",
+  catalog: "Rice,Grocer,sack,25 kg,none,40\nRice,Grocer,bag,5 kg,none,10.5",
+}
+
+const ten_days = "ship --depart 2027-02-01 --arrive 2027-02-08 --reserve-days 2"
+
+test "an item's second row needs --cheapest" with scenarios {
+  with_rows(priced, () => {
+    result = run_command(ten_days)
+    expect (result.exit_code, result.stdout) == (2, "") and result.stderr.contains("--cheapest")
+    expect run_command("{ten_days} --cheapest").stdout.contains("Grocer    Rice      2  bag, 5 kg")
+  })
+}
+
+test "a wrong price or a repeated row gives 2, and no order" with scenarios {
+  (rest, line) = each(("10.505", 3), ("10.50\nrice,GROCER,Sack,25 kg,365,38", 4))
+  rows = "Rice,Grocer,sack,25 kg,none,40\nRice,Grocer,bag,5 kg,none,{rest}"
+  with_rows(Rows { ..priced, catalog: rows }, () => {
+    result = run_command("{ten_days} --cheapest")
+    expect (result.exit_code, result.stdout) == (2, "")
+    expect result.stderr.contains("catalog.csv, line {line}")
   })
 }
 

@@ -28,7 +28,7 @@ pub fn Mistake.describe(self) -> Text { "{@place.describe()}: {@message}" }
 pub fn rows<T: csv.Csv + Owned>(sheet: Sheet, text: Str) -> List<(Place, T)> {
   all = filled_rows(sheet, text)
   columns = csv.column_names<T>()
-  headings = all.first()?.cells.map(cell => cell.lower_ascii().replace(" ", "_")) else []
+  headings = headings_of(all)
 
   // Without this, a file of one row and no headings would pass for an empty one.
   if not columns.all(column => headings.has(column)) {
@@ -47,6 +47,22 @@ pub fn rows<T: csv.Csv + Owned>(sheet: Sheet, text: Str) -> List<(Place, T)> {
 
     (row.place, decode<T>(row.place, columns, positions.map(at => row.cells[at])))
   })
+}
+
+// Returns each row's cell under one more heading, in a file that `rows` has accepted.
+pub fn cells_under(sheet: Sheet, text: Str, name: Str) -> List<Text> {
+  all = filled_rows(sheet, text)
+  headings = headings_of(all)
+  position = headings.find(name) else fail all[0].place.mistake("there's no {name} column")
+  if headings[position + 1..].has(name) {
+    fail all[0].place.mistake("two columns have the same name")
+  }
+
+  all[1..].map(row => row.cells[position])
+}
+
+fn headings_of(all: [Row]) -> List<Text> {
+  all.first()?.cells.map(cell => cell.lower_ascii().replace(" ", "_")) else []
 }
 
 data Row { place: Place, cells: List<Text> }

@@ -2,6 +2,7 @@
 import time
 import ./amounts { Amount, Measure }
 import ./locker { Day, Lot }
+import ./money { Price }
 
 // The limit keeps a whole voyage's sums inside an i128.
 pub type Headcount = Int where 0 <= it <= 100_000, "must be 0 to 100000"
@@ -18,9 +19,6 @@ pub data Schedule { departure: time.DayNumber, arrival: time.DayNumber, last_day
 // The count holds from its day until the next one's.
 pub data CrewCount { since: Day, crew: Headcount }
 
-// What one pack costs, in cents. It's 0 if the catalog's prices aren't read.
-pub type Price = Int where 0 <= it <= 100_000_000
-
 // How an item is sold. `pack` is in the supplier's words, as in "case, 24 x 400 g".
 pub data Offer { supplier: Text, pack: Text, size: PositiveAmount, use_by: Day, price: Price = 0 }
 
@@ -36,7 +34,14 @@ pub data Ingredient { cycle_day: DayCount, wanted: Portion, substitutes: List<Po
 // `day_one` is any date on which the cycle is at its first day.
 pub data Menu { name: Text, cycle_days: DayCount, day_one: Day, ingredients: List<Ingredient> = [] }
 
-pub data Voyage { schedule: Schedule, crew: List<CrewCount>, menus: List<Menu>, items: List<Item> }
+// `is_priced` says whether the catalog's prices were read. If not, no item has a second offer.
+pub data Voyage {
+  schedule: Schedule,
+  crew: List<CrewCount>,
+  menus: List<Menu>,
+  items: List<Item>,
+  is_priced: Bool = false,
+}
 
 // One ingredient of one menu, for everyone aboard on one day.
 pub data Need { day: Day, menu: Size, servings: Headcount, ingredient: Ingredient }
