@@ -14,3 +14,13 @@ test "anything but a plain number in the range is no price" {
   expect parse_price(each("-1", "+1", "1.-5", "1e3", "1,000", "1 000", "1_000", "$4", "é.é"))
     is none
 }
+
+test text {
+  5           => "0.05"
+  4850        => "48.50"
+  123_456_700 => "1234567.00"
+}
+
+test "a price reads back as it's printed" (price: Price) {
+  expect parse_price(text(price)) == if price == 0 { none } else { price }
+}

@@ -2,10 +2,12 @@
 import time
 import unicode
 import ./amounts { Amount }
+import ./bill { Line, exact_cost, owed_to }
 import ./figures
 import ./galley { Meal, unfed }
 import ./locker { Day }
-import ./mix { Mix, Packs }
+import ./mix { Mix }
+import ./money { Cents }
 import ./plan { Account, Plan }
 import ./slips
 import ./voyage { DayCount, Item, Menu, Schedule, Voyage }
@@ -15,7 +17,8 @@ pub fn write(voyage: Voyage, packs: [Mix], walked: Plan) -> Text {
     summary(voyage, walked),
     to_check(voyage),
     shortages(voyage, walked),
-    order(voyage.items, packs),
+    order(voyage, packs),
+    costs(voyage, packs),
     substitutions(voyage.items, walked),
     balance(voyage, walked),
   ]
@@ -142,40 +145,87 @@ fn shortage(voyage: Voyage, meal: Meal) -> List<Text> {
   ]
 }
 
-fn order(items: [Item], packs: [Mix]) -> Text {
-  rows = order_rows(items, packs)
+fn order(voyage: Voyage, packs: [Mix]) -> Text {
+  rows = order_rows(voyage.items, packs, voyage.is_priced)
   if rows.is_empty() { return "ORDER\nNothing to order.\n" }
-  section("ORDER", ["Supplier", "Item", "Packs", "Pack"], rows, numbers: [2])
+  var headings: List<Str> = ["Supplier", "Item", "Packs", "Pack"]
+  if voyage.is_priced { headings.extend(["Price", "Cost"]) }
+  section("ORDER", headings, rows, numbers: [2, 4, 5])
 }
 
-fn order_rows(items: [Item], packs: [Mix]) -> List<List<Text>> {
+fn order_rows(items: [Item], packs: [Mix], is_priced: Bool) -> List<List<Text>> {
   require packs.size == items.size
 
   // All that the plan buys has a row, and nothing else has.
   claim result.size == packs.sum(mix => mix.count(count => count > 0))
   claim every at, item in items {
     every row, count in packs[at] {
-      if count > 0 { result.any(cells => orders(cells, item, row, count)) }
-    }
-  }
-
-  var rows = List<List<Text>>()
-  for at, item in items {
-    for row, count in packs[at] {
-      offer = item.offers[row]
       if count > 0 {
-        rows.push([offer.supplier, item.name, "{count}", offer.pack])
+        line = Line { item: item.name, offer: item.offers[row], packs: count }
+        result.any(cells => orders(cells, line, is_priced))
       }
     }
   }
 
-  by_names(rows)
+  bill.lines(items, packs).map(line => order_row(line, is_priced))
 }
 
-spec fn orders(cells: [Text], item: Item, row: Int, packs: Packs) -> Bool {
-  item.offers.get(row) is some(offer)
-    and cells == [offer.supplier, item.name, "{packs}", offer.pack]
+fn order_row(line: Line, is_priced: Bool) -> List<Text> {
+  claim orders(result, line, is_priced)
+
+  row: List<Text> = [line.offer.supplier, line.item, "{line.packs}", line.offer.pack]
+  if is_priced {
+    row + [money.text(line.offer.price), money.text(line.cost())]
+  } else {
+    row
+  }
 }
+
+spec fn orders(row: [Text], line: Line, is_priced: Bool) -> Bool {
+  row.size == (if is_priced { 6 } else { 4 })
+    and row[..4] == [line.offer.supplier, line.item, "{line.packs}", line.offer.pack]
+    and if is_priced {
+      shows(row[4], line.offer.price) and shows(row[5], exact_cost(line))
+    }
+}
+
+spec fn shows(cell: Str, cents: Int) -> Bool {
+  Cents.of(cents) is some(fitting) and cell == money.text(fitting)
+}
+
+fn costs(voyage: Voyage, packs: [Mix]) -> Text {
+  if not voyage.is_priced { return "" }
+  section("COST", ["Supplier", "Cost"], cost_rows(bill.lines(voyage.items, packs)), numbers: [1])
+}
+
+fn cost_rows(lines: [Line]) -> List<List<Text>> {
+  // The last row has the sum of all the lines, and each other has that of one supplier's.
+  claim result.is_empty() == lines.is_empty()
+  claim if result.last() is some(total) {
+    total[0] == "Total" and shows(total[1], lines.sum(line => exact_cost(line)))
+  }
+
+  claim every at in 0..result.size - 1 {
+    lines.any(line => line.offer.supplier == result[at][0])
+      and shows(result[at][1], owed_to(result[at][0], lines))
+  }
+
+  // No supplier is left out, or is there twice.
+  claim every line in lines {
+    any at in 0..result.size - 1 { result[at][0] == line.offer.supplier }
+  }
+
+  claim every at in 0..result.size - 1 {
+    every sooner in 0..at { result[sooner][0] != result[at][0] }
+  }
+
+  if lines.is_empty() { return [] }
+  owed = bill.by_supplier(lines)
+  owed.entry_list().map(entry => cost_row(entry.key, entry.value))
+    + [cost_row("Total", owed.values().sum())]
+}
+
+fn cost_row(name: Str, cents: Cents) -> List<Text> { [name, money.text(cents)] }
 
 data Spell { first: Day, last: Day, servings: Int }
 

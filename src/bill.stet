@@ -1,0 +1,68 @@
+// Lists an order's lines, and adds up what they cost.
+import unicode
+import ./mix { Mix, Packs, cost_of }
+import ./money { Cents }
+import ./voyage { Item, Offer }
+
+pub data Line { item: Text, offer: Offer, packs: Packs }
+
+pub fn Line.cost(self) -> Cents { @packs * @offer.price }
+
+pub spec fn exact_cost(line: Line) -> Int { line.packs * line.offer.price }
+
+pub spec fn total_cost(items: [Item], packs: [Mix]) -> Int {
+  require packs.size == items.size
+
+  range_list(0, items.size).sum(at => cost_of(items[at].offers, packs[at]))
+}
+
+// Returns the lines by supplier, then by item, and then in the order of the catalog.
+pub fn lines(items: [Item], packs: [Mix]) -> List<Line> {
+  require packs.size == items.size
+
+  // All that's bought has a line, and nothing else has.
+  claim result.size == packs.sum(mix => mix.count(count => count > 0))
+  claim every at, item in items {
+    every row, count in packs[at] {
+      if count > 0 {
+        result.has(Line { item: item.name, offer: item.offers[row], packs: count })
+      }
+    }
+  }
+
+  claim result.sum(line => exact_cost(line)) == total_cost(items, packs)
+
+  var found = List<Line>()
+  for at, item in items { found.append(lines_of(item, packs[at])) }
+  found.sort_by(line => (unicode.name_key(line.offer.supplier), unicode.name_key(line.item)))
+  found
+}
+
+fn lines_of(item: Item, mix: [Packs]) -> List<Line> {
+  require mix.size == item.offers.size
+
+  var found = List<Line>()
+  for row, offer in item.offers {
+    if mix[row] > 0 { found.push(Line { item: item.name, offer, packs: mix[row] }) }
+  }
+
+  found
+}
+
+pub spec fn owed_to(supplier: Str, ordered: [Line]) -> Int {
+  ordered.sum(line => if line.offer.supplier == supplier { exact_cost(line) } else { 0 })
+}
+
+// Returns what each supplier is owed, in the order of their first lines.
+pub fn by_supplier(ordered: [Line]) -> Map<Text, Cents> {
+  claim every supplier: Text {
+    result.has(supplier) == ordered.any(line => line.offer.supplier == supplier)
+  }
+
+  claim every supplier, cents in result { cents == owed_to(supplier, ordered) }
+  claim result.values().sum() == ordered.sum(line => exact_cost(line))
+
+  var owed = Map<Text, Cents>()
+  for line in ordered { owed.get_or_insert(line.offer.supplier, 0) += line.cost() }
+  owed
+}
