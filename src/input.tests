@@ -132,8 +132,12 @@ test "files that look alike make the same voyage" (ways: [[Typing; 7]; 6]) {
     substitutes: retyped(plain.substitutes, ways[5]),
   }
 
+  // A line break in a heading moves the catalog's row down.
+  var expected = read_voyage(plain, schedule)
+  expected.items[0].offers[0].line = 1 + retyped(plain.catalog.lines()[0], ways[4]).count("\n")
+
   found = read_voyage(typed, schedule)
-  expect found == read_voyage(plain, schedule)
+  expect found == expected
   expect found.items.map(item => item.name) == ["Snow peas", "Bok choy", "Snowpeas"]
 }
 

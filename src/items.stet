@@ -56,6 +56,7 @@ pub fn Items.read_catalog(edit self, text: Str, departure: time.Date, is_priced:
       pack: "{row.pack}, {row.contents}",
       size: pack.amount,
       use_by,
+      line: place.line else panic("a row is on a line"),
     }
 
     if is_priced {

@@ -25,7 +25,9 @@ test "the catalog and the stock meet by name, whatever its case" {
       name: "Eggs",
       measure: :pieces,
       stock: [Lot { use_by: 12, amount: 5 * one }, Lot { use_by: no_date, amount: 0 }],
-      offers: [Offer { supplier: "Farm", pack: "case, 30 dozen", size: 360 * one, use_by: 16 }],
+      offers: [
+        Offer { supplier: "Farm", pack: "case, 30 dozen", size: 360 * one, use_by: 16, line: 2 },
+      ],
     },
   ]
 }
@@ -84,13 +86,21 @@ fn priced_complaint(rows: Str, headings: Str = priced_headings) -> Text {
 test "each of an item's rows has its own pack, date and price" {
   rows = "Milk,Dairy,crate,6 x 2 l,4,18\n\nMILK,Grocer,carton,10 l,none, 30.5"
   expect offers_in("{priced_headings}\n{rows}") == [
-    Offer { supplier: "Dairy", pack: "crate, 6 x 2 l", size: 12 * one, use_by: 13, price: 1800 },
+    Offer {
+      supplier: "Dairy",
+      pack: "crate, 6 x 2 l",
+      size: 12 * one,
+      use_by: 13,
+      price: 1800,
+      line: 2,
+    },
     Offer {
       supplier: "Grocer",
       pack: "carton, 10 l",
       size: 10 * one,
       use_by: no_date,
       price: 3050,
+      line: 4,
     },
   ]
 }

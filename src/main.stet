@@ -77,8 +77,10 @@ fn main() -> u8 {
     any cli.read<Options>(_) returned options { days_asked(options) <= 1000 }
   }
 
-  // A voyage that was read gets its report.
-  claim after input.read_voyage(_, _, _) returned trip { report.write(trip, _, _) returned _ }
+  // A voyage that was read gets its report, unless one of several packs is too small.
+  claim after input.read_voyage(_, _, _) returned trip {
+    report.write(trip, _, _) returned _ or order.choose_packs(trip) failed _
+  }
 
   // The report is of the chosen order, and of the walk with that order aboard.
   claim before report.write(trip, packs, walked) {
@@ -102,7 +104,7 @@ fn main() -> u8 {
     return report_error(2, e.describe())
   }
 
-  packs = order.choose_packs(trip)
+  packs = order.choose_packs(trip) catch e { return report_error(2, e.describe()) }
   walked = plan.walk(trip, packs)
   io.with_stdout(print => print(report.write(trip, packs, walked))) catch e {
     return report_error(3, "the output is incomplete: {e.text()}")

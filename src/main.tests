@@ -782,6 +782,37 @@ test "a wrong price or a repeated row gives 2, and no order" with scenarios {
   })
 }
 
+// The meals use 58 kg of each, which is just 100,000 times 0.58 g.
+test "the meals can use 100,000 of any of several packs, and no more" with scenarios {
+  (rice, oats, error) = each(
+    ("0.58 g", "0.58 g", ""),
+    ("0.579999 g", "0.58 g", "line 5: the meals use more than 100,000 of this pack of Rice"),
+    ("0.1 g", "0.5 g", "line 4: the meals use more than 100,000 of this pack of Oats"),
+  )
+
+  rows = Rows {
+    ..priced,
+    ingredients: "Daily,1,Rice,290 g\nDaily,1,Oats,290 g\nDaily,1,Salt,290 g",
+    stock: each("", "Rice,50 kg,none\nOats,60 kg,none"),
+    catalog: """
+      Salt,Grocer,grain,0.001 g,none,1
+      Rice,Grocer,sack,25 kg,none,40
+      Oats,Grocer,pinch,{oats},none,1
+      Rice,Grocer,pinch,{rice},none,1
+      Oats,Grocer,sack,25 kg,none,40
+      """,
+  }
+
+  with_rows(rows, () => {
+    result = run_command("{ten_days} --cheapest")
+    if error.is_empty() {
+      expect result.exit_code == 0 and result.stdout.contains("58000000.00")
+    } else {
+      expect result == CommandResult { exit_code: 2, stderr: "provisions: catalog.csv, {error}\n" }
+    }
+  })
+}
+
 test "a wrong option gives 2, and no order" with scenarios {
   (dates, message) = each(
     ("--arrive 2027-01-31 --reserve-days 2", "--arrive is before --depart"),

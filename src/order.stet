@@ -7,12 +7,16 @@ import ./amounts { Amount }
 import ./galley { Meal }
 import ./locker { Draw, Locker, Lot, drawn_since, is_by_date, lasting }
 import ./mix { Gap, Mix, Packs, bought_for, closes, is_allowed, is_no_worse, packs_for, packs_of }
-import ./plan { Plan }
+import ./plan { Account, Plan }
+import ./sheet { Place }
 import ./supply { day_count, eaten_in_all, is_log_of, is_walk, most_at_dawn, most_left, supplied }
 import ./turns { asked }
-import ./voyage { Item, Need, Voyage, needs_of }
+import ./voyage { Item, Need, Offer, Voyage, needs_of }
 
 part proofs/order
+
+// Where an item has several offers, the meals may use at most so many times the contents of each.
+const max_packs_used = 100_000
 
 // With these packs, there's enough of an item in date for the meals from each day on.
 spec fn is_enough(voyage: Voyage, item: Int, packs: [Packs], days: [List<Meal>]) -> Bool {
@@ -32,18 +36,51 @@ spec fn is_best(voyage: Voyage, item: Int, packs: [Packs], days: [List<Meal>]) -
     }
 }
 
+// The item has several offers, and the meals use more than 100,000 times this one's contents.
+spec fn is_too_small(voyage: Voyage, item: Int, offer: Offer, days: [List<Meal>]) -> Bool {
+  0 <= item < voyage.items.size
+    and voyage.items[item].offers.size > 1
+    and eaten_in_all(days, item) > 100_000 * offer.size
+}
+
 // Returns the mix to buy of each of the voyage's items.
 pub fn choose_packs(voyage: Voyage) -> List<Mix> {
-  claim result.size == voyage.items.size
-  claim every item, packs in result {
-    is_best(voyage, item, packs, plan.walk(voyage, ample_packs(voyage)).days)
+  claim fails == any at, item in voyage.items {
+    item.offers.any(
+      offer => is_too_small(voyage, at, offer, plan.walk(voyage, ample_packs(voyage)).days)
+    )
   }
 
-  lockers = plan.walk(voyage, ample_packs(voyage)).lockers
+  claim if succeeds { result.size == voyage.items.size }
+  claim if succeeds {
+    every item, packs in result {
+      is_best(voyage, item, packs, plan.walk(voyage, ample_packs(voyage)).days)
+    }
+  }
+
+  Plan { lockers, accounts, .. } = plan.walk(voyage, ample_packs(voyage))
+  check_pack_sizes(voyage.items, accounts)
   List.filled_by(voyage.items.size, at => {
     item = voyage.items[at]
     mix.cheapest(item.offers, gaps_left(Locker(item.stock), lockers[at].draws))
   })
+}
+
+// Of the offers that are too small, it names the first in the catalog.
+fn check_pack_sizes(items: [Item], accounts: [Account]) {
+  var too_small = List<(Int, Text)>()
+  for at, item in items {
+    for offer in item.offers {
+      if item.offers.size > 1 and accounts[at].used > max_packs_used * offer.size {
+        too_small.push((offer.line, item.name))
+      }
+    }
+  }
+
+  (line, name) = too_small.min() else return
+  fail Place { sheet: :catalog, line }.mistake(
+    "the meals use more than {max_packs_used.with_commas()} of this pack of {name}"
+  )
 }
 
 // The order is the right size: more packs would change no meal, and fewer of any item would.

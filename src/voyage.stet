@@ -19,8 +19,16 @@ pub data Schedule { departure: time.DayNumber, arrival: time.DayNumber, last_day
 // The count holds from its day until the next one's.
 pub data CrewCount { since: Day, crew: Headcount }
 
-// How an item is sold. `pack` is in the supplier's words, as in "case, 24 x 400 g".
-pub data Offer { supplier: Text, pack: Text, size: PositiveAmount, use_by: Day, price: Price = 0 }
+// How an item is sold. `pack` is in the supplier's words, as in "case, 24 x 400 g", and `line` is
+// where the catalog has it.
+pub data Offer {
+  supplier: Text,
+  pack: Text,
+  size: PositiveAmount,
+  use_by: Day,
+  price: Price = 0,
+  line: Int = 0,
+}
 
 // The offers are in the order of the catalog's rows.
 pub data Item { name: Text, measure: Measure, stock: List<Lot> = [], offers: List<Offer> = [] }
