@@ -12,6 +12,7 @@ import ./voyage { CrewCount, Ingredient, Item, Menu, Offer, Portion, Schedule, V
 
 type Pair = Int where 1 <= it <= 2
 type Few = Int where 1 <= it <= 3
+type Quarters = Int where 1 <= it <= 6
 type Count = Int where 0 <= it <= 3
 
 // Day 0 is 2028-02-25, so that a voyage passes a leap day and the month's end.
@@ -35,11 +36,13 @@ fn Food.figure(self, units: i128) -> Text {
 }
 
 const menu_names: List<Text> = ["Lunch", "Dinner"]
+const pack_names: List<Text> = ["tub", "box", "sack"]
+const after_the_voyage = 99
 
 // A row of a file is written once or twice.
 data StockRow { food: Food, units: Count, use_by: Date?, copies: Pair }
 data IngredientRow { day: Few, food: Food, units: Pair, copies: Pair }
-data CatalogRow { units: Few, shelf_days: Few? }
+data CatalogRow { units: Few, shelf_days: Few?, quarters: Quarters, is_from_agent: Bool }
 data SubstituteRow { food: Food, substitute: Food, units: Pair, times: Pair }
 data MenuRows { cycle_days: Few, day_one: Date, ingredients: [IngredientRow; 2] }
 
@@ -51,8 +54,9 @@ pub data Desk {
   changes: [(Date, Count); 2],
   menus: [MenuRows; 2],
   stock: [StockRow?; 4],
-  catalog: [CatalogRow?; 3],
+  catalog: [[CatalogRow?; 3]; 3],
   substitutes: [SubstituteRow; 10],
+  is_priced: Bool,
 }
 
 fn Desk.schedule(self) -> Schedule {
@@ -91,8 +95,23 @@ fn Desk.substitute_rows(self) -> List<SubstituteRow> {
   rows
 }
 
+// The program refuses an item's second row, unless it's to read the prices.
+fn Desk.offers(self, food: Food) -> List<Offer> {
+  rows = @catalog[Int(food)][..if @is_priced { 3 } else { 1 }].filter_map(row => row)
+  List.filled_by(rows.size, at => Offer {
+    supplier: if rows[at].is_from_agent { "agent" } else { food.supplier },
+    pack: "{pack_names[at]}, {food.cell(rows[at].units)}",
+    size: rows[at].units,
+    use_by: rows[at].shelf_days else after_the_voyage,
+    price: rows[at].quarters * 25,
+  })
+}
+
+fn money(cents: Int) -> Text { (F64(cents) / 100.0).to_fixed(2) }
+
 pub fn Desk.options(self) -> Text {
   "--depart {date(1)} --arrive {date(1 + @days_at_sea)} --reserve-days {@reserve_days}"
+    + if @is_priced { " --cheapest" } else { "" }
 }
 
 fn Desk.texts(self) -> Texts {
@@ -113,11 +132,13 @@ fn Desk.texts(self) -> Texts {
     stock.add("{row.food.title},{row.food.cell(row.units)},{use_by}\n")
   }
 
-  var catalog = "item,supplier,pack,contents,shelf_days\n"
-  for food in reverse Food.all {
-    row = @catalog[Int(food)] else continue
-    shelf_days = row.shelf_days.map(days => "{days}") else "none"
-    catalog.add("{food.title},{food.supplier},box,{food.cell(row.units)},{shelf_days}\n")
+  var catalog = "item,supplier,pack,contents,shelf_days,price\n"
+  for at in 0..pack_names.size {
+    for food in reverse Food.all {
+      offer = @offers(food).get(at) else continue
+      shelf_days = if offer.use_by == after_the_voyage { "none" } else { "{offer.use_by}" }
+      catalog.add("{food.title},{offer.supplier},{offer.pack},{shelf_days},{money(offer.price)}\n")
+    }
   }
 
   var substitutes = "item,amount,substitute,substitute_amount\n"
@@ -151,7 +172,8 @@ pub fn Desk.voyage(self) -> Voyage {
     ingredients: @menus[at].rows().map(row => @ingredient(row)),
   })
 
-  Voyage { schedule: @schedule(), crew: @crew(), menus, items: Food.all.map(food => @item(food)) }
+  items = Food.all.map(food => @item(food))
+  Voyage { schedule: @schedule(), crew: @crew(), menus, items, is_priced: @is_priced }
 }
 
 fn Desk.ingredient(self, row: IngredientRow) -> Ingredient {
@@ -166,18 +188,12 @@ fn Desk.ingredient(self, row: IngredientRow) -> Ingredient {
 }
 
 fn Desk.item(self, food: Food) -> Item {
-  after_the_voyage = 99
   rows = @stock_rows().filter(row => row.food == food)
   Item {
     name: food.title,
     measure: food.measure,
     stock: rows.map(row => Lot { use_by: row.use_by else after_the_voyage, amount: row.units }),
-    offers: [@catalog[Int(food)]].filter_map(row => row).map(row => Offer {
-      supplier: food.supplier,
-      pack: "box, {food.cell(row.units)}",
-      size: row.units,
-      use_by: row.shelf_days else after_the_voyage,
-    }),
+    offers: @offers(food),
   }
 }
 
@@ -190,11 +206,11 @@ pub fn lines_of(report: Str) -> List<Text> {
 
 // Reads the order as a supplier would, so that an item with no row isn't bought.
 pub fn Desk.ordered_packs(self, lines: [Text]) -> List<Mix> {
-  Food.all.map(food => @item(food).offers.map(_ => {
-    rest = lines.filter_map(line => line.strip_prefix("{food.supplier}|{food.title}|")).first()
+  rows = lines.map(line => line.split('|').map(cell => Text(cell))).filter(row => row.size >= 4)
+  Food.all.map(food => @offers(food).map(offer => {
+    row = rows.first_where(row => row[1] == food.title and row[3] == offer.pack)
       else return Packs(0)
-
-    Packs(rest.cut('|').0.to_int() else panic("the packs are a number"))
+    Packs(row[2].to_int() else panic("the packs are a number"))
   }))
 }
 
@@ -266,18 +282,32 @@ fn shortages(voyage: Voyage, short: [Dish]) -> List<Text> {
 }
 
 fn order(voyage: Voyage, packs: [Mix]) -> List<Text> {
-  var rows = List<Text>()
-  for food in [Food.eggs, :kale, :beans] {
-    for at, offer in voyage.items[Int(food)].offers {
-      count = packs[Int(food)][at]
-      if count != 0 {
-        rows.push("{offer.supplier}|{food.title}|{count}|{offer.pack}")
+  var rows = List<Text>(), costs = List<Text>(), total = 0
+  for supplier in ["agent", "Farm", "Wharf"] {
+    var owed = 0
+    for food in Food.all {
+      for at, offer in voyage.items[Int(food)].offers {
+        count = Int(packs[Int(food)][at])
+        if count == 0 or offer.supplier != supplier { continue }
+        prices = if voyage.is_priced {
+          "|{money(offer.price)}|{money(count * offer.price)}"
+        } else {
+          ""
+        }
+
+        rows.push("{supplier}|{food.title}|{count}|{offer.pack}{prices}")
+        owed += count * offer.price
       }
     }
+
+    if owed > 0 { costs.push("{supplier}|{money(owed)}") }
+    total += owed
   }
 
   if rows.is_empty() { return ["", "ORDER", "Nothing to order."] }
-  section("ORDER", "Supplier|Item|Packs|Pack", rows)
+  if not voyage.is_priced { return section("ORDER", "Supplier|Item|Packs|Pack", rows) }
+  section("ORDER", "Supplier|Item|Packs|Pack|Price|Cost", rows)
+    + section("COST", "Supplier|Cost", costs + ["Total|{money(total)}"])
 }
 
 fn substitutions(served: [Dish]) -> List<Text> {

@@ -427,8 +427,7 @@ test "a name's control characters are replaced in TO CHECK, as in the leftovers"
   })
 }
 
-test "the printed order is the right size, and the rest of the report follows from it" (given: Desk)
-    with scenarios {
+fn expect_as_modeled(given: Desk) {
   with_tool(() => {
     for (name, text) in given.files() { write_file("ship/{name}", text) }
     result = run_command("ship {given.options()}")
@@ -439,7 +438,18 @@ test "the printed order is the right size, and the rest of the report follows fr
 
     // Three people can't eat more than 4 units of 8 dishes on 7 days.
     model.expect_right_size(given.voyage(), packs, plenty: 672)
+    expect packs == model.best_packs(given.voyage(), plenty: 672)
   })
+}
+
+test "the printed order is the right size, and the rest of the report follows from it" (given: Desk)
+    with scenarios {
+  expect_as_modeled(Desk { ..given, is_priced: false })
+}
+
+test "with --cheapest, the printed order is the best mix, and its costs add up" (given: Desk)
+    with scenarios {
+  expect_as_modeled(Desk { ..given, is_priced: true })
 }
 
 test "a voyage can be one day long" with scenarios {

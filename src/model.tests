@@ -185,3 +185,69 @@ test "more packs would change no meal, and one pack fewer would" (small: SmallVo
   // Four people can't eat more than 4 units of 6 dishes on 8 days.
   expect_right_size(small.voyage(), order.choose_packs(small.voyage()), plenty: 768)
 }
+
+// Finds each item's best mix of at most two offers, for the meals that `plenty` of each would give.
+pub fn best_packs(voyage: Voyage, plenty: Packs) -> List<Mix> {
+  days = model(voyage, voyage.items.map(item => List.filled(item.offers.size, plenty))).plates
+  List.filled_by(voyage.items.size, at => {
+    daily_use = days.map(dishes => {
+      portions = dishes.flat_map(plates => plates.filter_map(plate => plate))
+      Int(portions.filter(served => served.item == at).sum(served => served.amount))
+    })
+
+    best_mix(voyage.items[at], daily_use)
+  })
+}
+
+fn best_mix(item: Item, daily_use: [Int]) -> Mix {
+  if item.offers.is_empty() { return [] }
+  most = daily_use.sum()
+  var enough = List<Mix>()
+  for first in 0..item.offers.size {
+    for second in first..item.offers.size {
+      // This takes away one pack of the second while there's enough, and else adds one of the
+      // first.
+      var mix = List.filled(item.offers.size, Packs(0))
+      mix[second] = most
+      while mix[first] <= most {
+        if not supplies(item, mix, daily_use) {
+          if first == second { break }
+          mix[first] += 1
+        } else {
+          enough.push(mix)
+          if mix[second] == 0 { break }
+          mix[second] -= 1
+        }
+      }
+    }
+  }
+
+  best = enough.sorted().reversed().min_by(mix => {
+    (List.filled_by(mix.size, at => Int(mix[at]) * item.offers[at].price).sum(), mix.sum())
+  })
+
+  best else panic("the offer that keeps longest is enough by itself")
+}
+
+// Eats the soonest to expire first, and says whether it lasts.
+fn supplies(item: Item, mix: [Packs], daily_use: [Int]) -> Bool {
+  var lots = item.stock.map(lot => (lot.use_by, Int(lot.amount)))
+  for at, offer in item.offers { lots.push((offer.use_by, Int(mix[at] * offer.size))) }
+  lots.sort()
+  for offset, amount in daily_use {
+    var wanted = amount
+    for edit lot in lots {
+      taken = if lot.0 > offset { min(wanted, lot.1) } else { 0 }
+      lot.1 -= taken
+      wanted -= taken
+    }
+
+    if wanted > 0 { return false }
+  }
+
+  true
+}
+
+test "each item gets the best mix of two offers that supplies its meals" (small: SmallVoyage) {
+  expect order.choose_packs(small.voyage()) == best_packs(small.voyage(), plenty: 768)
+}
