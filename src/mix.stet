@@ -59,22 +59,61 @@ pub fn cheapest(offers: [Offer], gaps: [Gap]) -> Mix {
 
   if gaps.is_empty() { return List.filled(offers.size, Packs(0)) }
 
+  mixes_to_try(offers, gaps).min_by(mix => rank(offers, mix))
+    else panic("an offer lasts through the last gap")
+}
+
+fn mixes_to_try(offers: [Offer], gaps: [Gap]) -> List<Mix> {
   in_all = largest(gaps)
   once_expired = offers.map(offer => largest(gaps.filter(gap => gap.since > offer.use_by)))
   var mixes = List<Mix>()
   for late in 0..offers.size {
     // One of the offers has to last through the last gap. The other may expire sooner.
     if once_expired[late] > 0 { continue }
-    mixes.push(of_two(offers.size, late, 0, late, packs_for(in_all, offers[late].size)))
     for early in 0..offers.size {
-      if early == late { continue }
-      for split in splits(offers[early].size, offers[late].size, in_all, once_expired[early]) {
-        mixes.push(of_two(offers.size, early, split.early, late, split.late))
-      }
+      mixes.append(mixes_of_two(offers, early, late, in_all, once_expired[early]))
     }
   }
 
-  mixes.min_by(mix => rank(offers, mix)) else panic("an offer lasts through the last gap")
+  mixes
+}
+
+// Each of these buys `in_all`, with `late_amount` of it from the late offer. The two may be the
+// same.
+fn mixes_of_two(
+  offers: [Offer],
+  early: Size,
+  late: Size,
+  in_all: Amount,
+  late_amount: Amount,
+) -> List<Mix> {
+  (early_size, late_size) = (offers[early].size, offers[late].size)
+  least = packs_for(late_amount, late_size)
+  rest = max(in_all - least * late_size, 0)
+  counts_to_try(early_size, late_size, rest).map(count => {
+    of_two(offers.size, early, count, late, least + packs_for(rest - count * early_size, late_size))
+  })
+}
+
+// To buy `amount` in packs of two sizes, take some count of the first, and enough of the other.
+// Whatever their prices, the best count is among these few, so the rest needn't be tried.
+//
+// It works like Euclid's algorithm. A first pack is as good as some others and a remainder. If it
+// costs no more than those others, the best count is about the most that fit. If it costs more,
+// the remainder is like a smaller pack with a price, and the same question is asked of that.
+fn counts_to_try(size: PositiveAmount, other_size: PositiveAmount, amount: Amount) -> List<Packs> {
+  most = amount / size
+  remainder = size % other_size
+
+  // Even with the most remainders, it takes so many others. Only the rest leaves a choice.
+  rest = amount - packs_for(amount - most * remainder, other_size) * other_size
+  if rest <= 0 { return [0, most, most + 1] }
+
+  var counts = counts_to_try(other_size, remainder, rest)
+    .map(others => { packs_for(rest - others * other_size, remainder) })
+
+  counts.extend([most, most + 1])
+  counts
 }
 
 fn largest(gaps: [Gap]) -> Amount { gaps.map(gap => Amount(gap.amount)).max() else 0 }
@@ -93,24 +132,10 @@ fn rank(offers: [Offer], mix: [Packs]) -> (i128, i128, List<i128>) {
   (cost, mix.sum(), mix.map(packs => -i128(packs)))
 }
 
-data Split { early: Packs, late: Packs }
+// Returns the fewest packs that hold the amount, which is none if nothing is lacking.
+pub fn packs_for(amount: i128, size: PositiveAmount) -> Packs {
+  claim amount <= result * size and (result == 0 or (result - 1) * size < amount)
 
-// Returns the ways to buy `in_all` in packs of two sizes, with `late_amount` of it in late packs.
-fn splits(
-  early_size: PositiveAmount,
-  late_size: PositiveAmount,
-  in_all: Amount,
-  late_amount: Amount,
-) -> List<Split> {
-  least = packs_for(late_amount, late_size)
-  rest = max(in_all - least * late_size, 0)
-  List.filled_by(Int(packs_for(rest, early_size)) + 1, early => {
-    Split { early, late: least + packs_for(max(rest - early * early_size, 0), late_size) }
-  })
-}
-
-pub fn packs_for(amount: Amount, size: PositiveAmount) -> Packs {
-  claim (result - 1) * size < amount <= result * size
-
+  if amount <= 0 { return 0 }
   amount.div_round(size, :ceiling) else never
 }

@@ -81,3 +81,28 @@ test "no other mix is better" (
   gaps = wanted.map(((since, amount)) => Gap { since, amount })
   expect cheapest(offers, gaps) == slowly(offers, gaps)
 }
+
+type Grams = Int where 1 <= it <= 999
+type Markup = Int where 0 <= it <= 2
+type Lacking = Int where 1 <= it <= 3000
+
+// With prices that nearly follow the sizes, the best count may be anywhere.
+test "the few counts that are tried include the best of two sizes" (
+  drawn: [(Grams, Markup); 2],
+  lacking: Lacking,
+) {
+  offers = drawn.map(((size, markup)) => offer(99, size, size + markup))
+  all = List.filled_by(lacking / drawn[0].0 + 2, count => {
+    [count, max(lacking - count * drawn[0].0, 0).ceil_div(drawn[1].0)]
+  })
+
+  best =
+    all.reversed().min_by(mix => (mix[0] * offers[0].price + mix[1] * offers[1].price, mix.sum()))
+  expect cheapest(offers, gaps_of([(1, lacking)])).map(packs => Int(packs))
+    == best.map(mix => copy mix[..])
+}
+
+// Neighbors in Fibonacci's series give Euclid's algorithm its most steps.
+test "few counts are tried, even of 100,000" {
+  expect counts_to_try(1_836_311_903, 1_134_903_170, 113_490_317_000_000).size < 60
+}
