@@ -3,6 +3,8 @@ import ./amounts { Amount }
 import ./locker { Day }
 import ./voyage { Offer, PositiveAmount }
 
+part proofs/mix
+
 pub type Packs = i128 where it >= 0
 
 // The packs to buy from each of an item's offers.
@@ -57,22 +59,86 @@ pub fn cheapest(offers: [Offer], gaps: [Gap]) -> Mix {
     }
   }
 
-  if gaps.is_empty() { return List.filled(offers.size, Packs(0)) }
+  if gaps.is_empty() {
+    nothing = List.filled(offers.size, Packs(0))
+    prove every other: Mix {
+      if other.size == offers.size { is_no_worse(offers, nothing, other) }
+    } by {
+      more_is_no_better(offers, nothing, other)
+    }
 
-  mixes_to_try(offers, gaps).min_by(mix => rank(offers, mix))
-    else panic("an offer lasts through the last gap")
+    return nothing
+  }
+
+  mixes = mixes_to_try(offers, gaps)
+  best = mixes.min_by(mix => rank(offers, mix)) else panic("an offer lasts through the last gap")
+  prove every mix in mixes { is_no_worse(offers, best, mix) } by {
+    rank_decides(offers, best, mix, rank(offers, best), rank(offers, mix))
+  }
+
+  prove every other: Mix {
+    if is_allowed(offers, other) and closes(offers, other, gaps) {
+      is_no_worse(offers, best, other)
+    }
+  } by {
+    if mixes.first_where(mix => is_no_worse(offers, mix, other)) is some(mix) {
+      is_transitive(offers, best, mix, other)
+    }
+  }
+
+  best
 }
 
 fn mixes_to_try(offers: [Offer], gaps: [Gap]) -> List<Mix> {
+  proved require not gaps.is_empty()
+  claim every mix in result { is_allowed(offers, mix) and closes(offers, mix, gaps) }
+  claim every other: Mix {
+    if is_allowed(offers, other) and closes(offers, other, gaps) {
+      any mix in result { is_no_worse(offers, mix, other) }
+    }
+  }
+
   in_all = largest(gaps)
   once_expired = offers.map(offer => largest(gaps.filter(gap => gap.since > offer.use_by)))
+  prove are_largest(offers, gaps, in_all, once_expired)
   var mixes = List<Mix>()
   for late in 0..offers.size {
+    invariant every mix in mixes { is_allowed(offers, mix) and closes(offers, mix, gaps) }
+    invariant every done in 0..late {
+      once_expired[done] > 0 or every early in 0..offers.size {
+        has_best_of_two(mixes, offers, early, done, in_all, once_expired[early])
+      }
+    }
+
     // One of the offers has to last through the last gap. The other may expire sooner.
     if once_expired[late] > 0 { continue }
     for early in 0..offers.size {
-      mixes.append(mixes_of_two(offers, early, late, in_all, once_expired[early]))
+      invariant every mix in mixes { is_allowed(offers, mix) and closes(offers, mix, gaps) }
+      invariant every done in 0..late {
+        once_expired[done] > 0 or every other in 0..offers.size {
+          has_best_of_two(mixes, offers, other, done, in_all, once_expired[other])
+        }
+      }
+
+      invariant every done in 0..early {
+        has_best_of_two(mixes, offers, done, late, in_all, once_expired[done])
+      }
+
+      more = mixes_of_two(offers, early, late, in_all, once_expired[early])
+      prove every mix in more { is_allowed(offers, mix) and closes(offers, mix, gaps) } by {
+        two_close_the_gaps(offers, gaps, in_all, once_expired, mix, early, late)
+      }
+
+      mixes.append(more)
     }
+  }
+
+  prove every other: Mix {
+    if is_allowed(offers, other) and closes(offers, other, gaps) {
+      any mix in mixes { is_no_worse(offers, mix, other) }
+    }
+  } by {
+    two_were_tried(offers, gaps, in_all, once_expired, other)
   }
 
   mixes
@@ -87,12 +153,20 @@ fn mixes_of_two(
   in_all: Amount,
   late_amount: Amount,
 ) -> List<Mix> {
+  require early < offers.size and late < offers.size
+  claim every mix in result { is_of_two(mix, offers, early, late, in_all, late_amount) }
+  claim has_best_of_two(result, offers, early, late, in_all, late_amount)
+
   (early_size, late_size) = (offers[early].size, offers[late].size)
   least = packs_for(late_amount, late_size)
   rest = max(in_all - least * late_size, 0)
-  counts_to_try(early_size, late_size, rest).map(count => {
+  counts = counts_to_try(early_size, late_size, rest)
+  mixes = counts.map(count => {
     of_two(offers.size, early, count, late, least + packs_for(rest - count * early_size, late_size))
   })
+
+  proof counts_give_best(offers, early, late, in_all, late_amount, least, rest, counts, mixes)
+  mixes
 }
 
 // To buy `amount` in packs of two sizes, take some count of the first, and enough of the other.
@@ -102,23 +176,39 @@ fn mixes_of_two(
 // costs no more than those others, the best count is about the most that fit. If it costs more,
 // the remainder is like a smaller pack with a price, and the same question is asked of that.
 fn counts_to_try(size: PositiveAmount, other_size: PositiveAmount, amount: Amount) -> List<Packs> {
+  claim has_best(result, size, other_size, amount)
+
   most = amount / size
   remainder = size % other_size
 
-  // Even with the most remainders, it takes so many others. Only the rest leaves a choice.
-  rest = amount - packs_for(amount - most * remainder, other_size) * other_size
-  if rest <= 0 { return [0, most, most + 1] }
+  // Even with the most remainders, it takes this many others. Only the rest leaves a choice.
+  least = packs_for(amount - most * remainder, other_size)
+  rest = amount - least * other_size
+  inner: List<Packs> = if rest > 0 { counts_to_try(other_size, remainder, rest) } else { [] }
+  var counts = inner.map(others => packs_for(rest - others * other_size, remainder))
+  counts.extend([0, most, most + 1])
+  prove every trial: Trial {
+    if is_valid(trial, size, other_size, amount) {
+      any count in counts { matches(count, trial, size, other_size, amount) }
+    }
+  } by {
+    step = Step { size, other_size, amount, times: size / other_size, remainder, most, least, rest }
+    step_finds_best(step, inner, counts, trial)
+  }
 
-  var counts = counts_to_try(other_size, remainder, rest)
-    .map(others => { packs_for(rest - others * other_size, remainder) })
-
-  counts.extend([most, most + 1])
   counts
 }
 
-fn largest(gaps: [Gap]) -> Amount { gaps.map(gap => Amount(gap.amount)).max() else 0 }
+fn largest(gaps: [Gap]) -> Amount {
+  claim every gap in gaps { gap.amount <= result }
+  claim result == 0 or any gap in gaps { gap.amount == result }
+
+  gaps.map(gap => Amount(gap.amount)).max() else 0
+}
 
 fn of_two(size: Size, early: Size, early_packs: Packs, late: Size, late_packs: Packs) -> Mix {
+  claim result.size == size and has_just(result, early, early_packs, late, late_packs)
+
   var mix = List.filled(size, Packs(0))
   mix[early] += early_packs
   mix[late] += late_packs
@@ -127,6 +217,8 @@ fn of_two(size: Size, early: Size, early_packs: Packs, late: Size, late_packs: P
 
 // The best mix has the least rank: by its cost, then its packs, and then the most of each offer.
 fn rank(offers: [Offer], mix: [Packs]) -> (i128, i128, List<i128>) {
+  claim is_rank(result, offers, mix)
+
   var cost: i128 = 0
   for at, offer in offers { cost += mix[at] * offer.price }
   (cost, mix.sum(), mix.map(packs => -i128(packs)))
@@ -135,6 +227,7 @@ fn rank(offers: [Offer], mix: [Packs]) -> (i128, i128, List<i128>) {
 // Returns the fewest packs that hold the amount, which is none if nothing is lacking.
 pub fn packs_for(amount: i128, size: PositiveAmount) -> Packs {
   claim amount <= result * size and (result == 0 or (result - 1) * size < amount)
+  claim result == fewest(amount, size)
 
   if amount <= 0 { return 0 }
   amount.div_round(size, :ceiling) else never
