@@ -224,6 +224,13 @@ fn rank(offers: [Offer], mix: [Packs]) -> (i128, i128, List<i128>) {
   (cost, mix.sum(), mix.map(packs => -i128(packs)))
 }
 
+pub spec fn fewest(amount: Int, size: Int) -> Int {
+  require size > 0
+  claim result >= 0 and amount <= result * size and (result == 0 or (result - 1) * size < amount)
+
+  if amount <= 0 { 0 } else { (amount + size - 1) / size }
+}
+
 // Returns the fewest packs that hold the amount, which is none if nothing is lacking.
 pub fn packs_for(amount: i128, size: PositiveAmount) -> Packs {
   claim amount <= result * size and (result == 0 or (result - 1) * size < amount)

@@ -4,9 +4,12 @@
 // Each item then gets the cheapest packs that still supply those meals. Buying as things run out
 // wouldn't do: by the time that long-lived stock is gone, a purchase may be past its date.
 import ./amounts { Amount }
+import ./bill { total_cost }
 import ./galley { Meal }
 import ./locker { Draw, Locker, Lot, drawn_since, is_by_date, lasting }
-import ./mix { Gap, Mix, Packs, bought_for, closes, is_allowed, is_no_worse, packs_for, packs_of }
+import ./mix {
+  Gap, Mix, Packs, bought_for, closes, fewest, is_allowed, is_no_worse, packs_for, packs_of,
+}
 import ./plan { Account, Plan }
 import ./sheet { Place }
 import ./supply { day_count, eaten_in_all, is_log_of, is_walk, most_at_dawn, most_left, supplied }
@@ -58,22 +61,30 @@ pub fn choose_packs(voyage: Voyage) -> List<Mix> {
     }
   }
 
-  Plan { lockers, accounts, .. } = plan.walk(voyage, ample_packs(voyage))
+  Plan { days, lockers, accounts, .. } = plan.walk(voyage, ample_packs(voyage))
   check_pack_sizes(voyage.items, accounts)
   List.filled_by(voyage.items.size, at => {
     item = voyage.items[at]
-    mix.cheapest(item.offers, gaps_left(Locker(item.stock), lockers[at].draws))
+    stock = Locker(item.stock)
+    gaps = gaps_left(stock, lockers[at].draws)
+    proof closing_the_gaps_is_enough(voyage, at, days, stock.lots, lockers[at].draws, gaps)
+    mix.cheapest(item.offers, gaps)
   })
 }
 
 // Of the offers that are too small, it names the first in the catalog.
 fn check_pack_sizes(items: [Item], accounts: [Account]) {
+  require accounts.size == items.size
+  claim fails == any at, item in items {
+    item.offers.size > 1 and item.offers.any(offer => accounts[at].used > 100_000 * offer.size)
+  }
+
   var too_small = List<(Int, Text)>()
   for at, item in items {
-    for offer in item.offers {
-      if item.offers.size > 1 and accounts[at].used > max_packs_used * offer.size {
-        too_small.push((offer.line, item.name))
-      }
+    if item.offers.size > 1
+        and item.offers.first_where(offer => accounts[at].used > max_packs_used * offer.size)
+          is some(offer) {
+      too_small.push((offer.line, item.name))
     }
   }
 
@@ -97,6 +108,75 @@ pub proof fn order_is_right_size(voyage: Voyage, other: [Mix]) {
       plan.walk(voyage, other).days != plan.walk(voyage, choose_packs(voyage)).days
     }
   }
+
+  chosen = choose_packs(voyage)
+  ample = ample_packs(voyage)
+  days = plan.walk(voyage, ample).days
+  same_walk(voyage, ample, days, chosen, plan.walk(voyage, chosen).days)
+  only_more_gives_same_walk(voyage, ample, days, chosen, other, plan.walk(voyage, other).days)
+}
+
+// No order from at most two offers of each item supplies the same meals for less, or wins a tie.
+pub proof fn order_is_cheapest(voyage: Voyage, other: [Mix]) {
+  require choose_packs(voyage) returns _ and plan.walk(voyage, choose_packs(voyage)) returns _
+  require other.size == voyage.items.size and plan.walk(voyage, other) returns _
+  require every at, item in voyage.items { is_allowed(item.offers, other[at]) }
+  require plan.walk(voyage, other).days == plan.walk(voyage, choose_packs(voyage)).days
+  claim total_cost(voyage.items, choose_packs(voyage)) <= total_cost(voyage.items, other)
+  claim every at, packs in choose_packs(voyage) {
+    is_no_worse(voyage.items[at].offers, packs, other[at])
+  }
+
+  chosen = choose_packs(voyage)
+  ample = ample_packs(voyage)
+  days = plan.walk(voyage, ample).days
+  same_walk(voyage, ample, days, chosen, plan.walk(voyage, chosen).days)
+  prove every at, packs in chosen { is_no_worse(voyage.items[at].offers, packs, other[at]) } by {
+    prove is_enough(voyage, at, other[at], days)
+  }
+}
+
+// No price ever changes a meal.
+pub proof fn prices_change_no_meal(voyage: Voyage, repriced: Voyage) {
+  require differs_only_in_prices(voyage, repriced)
+  require choose_packs(voyage) returns _ and plan.walk(voyage, choose_packs(voyage)) returns _
+  require choose_packs(repriced) returns _ and plan.walk(repriced, choose_packs(repriced)) returns _
+  claim plan.walk(voyage, choose_packs(voyage)).days
+    == plan.walk(repriced, choose_packs(repriced)).days
+
+  ample = ample_packs(repriced)
+  days = plan.walk(repriced, ample).days
+  same_walk(
+    repriced,
+    ample,
+    days,
+    choose_packs(repriced),
+    plan.walk(repriced, choose_packs(repriced)).days,
+  )
+  own_ample = ample_packs(voyage)
+  own_days = plan.walk(voyage, own_ample).days
+  same_walk(
+    voyage,
+    own_ample,
+    own_days,
+    choose_packs(voyage),
+    plan.walk(voyage, choose_packs(voyage)).days,
+  )
+  same_ample_walk(voyage, own_ample, own_days, repriced, ample, days)
+}
+
+spec fn differs_only_in_prices(voyage: Voyage, other: Voyage) -> Bool {
+  other.schedule == voyage.schedule
+    and other.crew == voyage.crew
+    and other.menus == voyage.menus
+    and other.items.size == voyage.items.size
+    and every at, item in voyage.items {
+      other.items[at].stock == item.stock
+        and other.items[at].offers.size == item.offers.size
+        and every row, offer in other.items[at].offers {
+          offer.size == item.offers[row].size and offer.use_by == item.offers[row].use_by
+        }
+    }
 }
 
 spec fn holds_all(more: [Packs], fewer: [Packs]) -> Bool {
@@ -113,10 +193,11 @@ spec fn asked_in(voyage: Voyage, count: Int, item: Int) -> Int {
     + asked(needs_of(voyage, voyage.schedule.departure + count - 1), item)
 }
 
+// Of each offer, these are the fewest packs that hold all that's asked for.
 spec fn is_ample(voyage: Voyage, packs: [Mix]) -> Bool {
   packs.size == voyage.items.size and every at, item in voyage.items {
-    every row, offer in item.offers {
-      packs_of(packs[at], row) * offer.size >= asked_in(voyage, day_count(voyage), at)
+    packs[at].size == item.offers.size and every row, offer in item.offers {
+      packs[at][row] == fewest(asked_in(voyage, day_count(voyage), at), offer.size)
     }
   }
 }

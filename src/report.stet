@@ -221,8 +221,12 @@ fn cost_rows(lines: [Line]) -> List<List<Text>> {
 
   if lines.is_empty() { return [] }
   owed = bill.by_supplier(lines)
-  owed.entry_list().map(entry => cost_row(entry.key, entry.value))
-    + [cost_row("Total", owed.values().sum())]
+  rows = owed.entry_list().map(entry => cost_row(entry.key, entry.value))
+  prove every line in lines { rows.any(row => row[0] == line.offer.supplier) } by {
+    prove owed.has(line.offer.supplier)
+  }
+
+  rows + [cost_row("Total", owed.values().sum())]
 }
 
 fn cost_row(name: Str, cents: Cents) -> List<Text> { [name, money.text(cents)] }

@@ -350,13 +350,6 @@ proof fn counts_give_best(
   }
 }
 
-spec fn fewest(amount: Int, size: Int) -> Int {
-  require size > 0
-  claim result >= 0 and amount <= result * size and (result == 0 or (result - 1) * size < amount)
-
-  if amount <= 0 { 0 } else { (amount + size - 1) / size }
-}
-
 proof fn is_fewest(amount: Int, size: Int, packs: Int) {
   require size > 0 and packs >= 0 and amount <= packs * size
   claim fewest(amount, size) <= packs
