@@ -186,7 +186,8 @@ fn counts_to_try(size: PositiveAmount, other_size: PositiveAmount, amount: Amoun
   rest = amount - least * other_size
   inner: List<Packs> = if rest > 0 { counts_to_try(other_size, remainder, rest) } else { [] }
   var counts = inner.map(others => packs_for(rest - others * other_size, remainder))
-  counts.extend([0, most, most + 1])
+  if rest <= 0 { counts.push(0) }
+  counts.extend([most, most + 1])
   prove every trial: Trial {
     if is_valid(trial, size, other_size, amount) {
       any count in counts { matches(count, trial, size, other_size, amount) }
