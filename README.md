@@ -27,6 +27,52 @@ The plan goes a dish and a day at a time. So where dishes compete for a scarce s
 
 [NOTES.md](NOTES.md) has the finer rules, and what was decided where the spec is silent.
 
+## The cheapest mix of packs
+With `--cheapest`, catalog.csv needs a `price` column, and an item may have several rows, each with its own supplier, pack, contents, shelf life and price. Without the option, prices are ignored and an item's second row is refused. The catalog in [example-cheapest/](example-cheapest) is:
+
+    item,supplier,pack,contents,shelf_days,price
+    Rice,Grocer,sack,25 kg,720,40
+    Rice,Grocer,bag,5 kg,720,10.50
+    Milk,Dairy,crate,6 x 2 l,5,18
+    Milk,Grocer,UHT case,12 x 1 l,180,31.20
+
+Its crew eats 58 kg of rice, and drinks 50 l of milk. The crates are cheaper, but keep for only five of the ten days:
+
+    tmp/main example-cheapest --depart 2027-02-01 --arrive 2027-02-08 --reserve-days 2 --cheapest
+
+That prints:
+
+    Departs 2027-02-01, due 2027-02-08, with 2 reserve days.
+    Meals for a crew of 20, over 10 days.
+    Every day's menus are supplied.
+
+    ORDER
+    Supplier  Item  Packs  Pack                Price   Cost
+    Dairy     Milk      2  crate, 6 x 2 l      18.00  36.00
+    Grocer    Milk      3  UHT case, 12 x 1 l  31.20  93.60
+    Grocer    Rice      2  sack, 25 kg         40.00  80.00
+    Grocer    Rice      2  bag, 5 kg           10.50  21.00
+
+    COST
+    Supplier    Cost
+    Dairy      36.00
+    Grocer    194.60
+    Total     230.60
+
+    LEFTOVERS after 2027-02-10 (stock + bought = used + spoiled + left)
+    Item  Unit  Stock  Bought    Used  Spoiled    Left  Left if on time
+    Milk  l     0.000  60.000  50.000    0.000  10.000           20.000
+    Rice  kg    0.000  60.000  58.000    0.000   2.000           13.600
+
+The meals are those that the ship would get with no end of every row's packs, so a dear pack that keeps is ordered before any substitute is served or any day is named. Each item then gets the cheapest whole packs that supply those meals, from at most two of its rows. Ties go to the fewest packs, and then to the most packs of the item's first row, then of its second, and so on. COST is left out if there's nothing to order.
+
+A catalog that breaks one of these limits gives exit code 2, with its file and line, and no order:
+- A price is for one pack. It's a plain number from 0.01 to 1000000, with at most two decimals, such as `48`, `48.5` or `48.50`.
+- An item has at most ten rows, and no two with the same supplier, pack and contents, whatever their case.
+- Where an item has several rows, the meals may use at most 100,000 times the contents of each.
+
+All prices are taken to be in one currency. Suppliers match as items do, and are printed as they were first spelled in the catalog.
+
 ## TO CHECK
 Below its summary, the report points out what looks like a slip in the files, if anything does. It may be meant, as with a weekly barbecue, so it's never refused, and it changes neither the order nor the exit code.
 
@@ -43,21 +89,25 @@ These hold for any voyage, once it has been read from the files, and for any run
 - **The soonest to expire is eaten first.** No lot is drawn on while a good lot of the same item expires sooner. So no other choice of lots for the same meals would leave more, on arrival or after the reserve.
 - **Substitutes come last, and in their order.** One is served only if less than a serving of the menu's own item, and of each earlier substitute, is in date by that day's end. Anyone goes without only if that's so of them all. Each day, every dish gets its own item before any gets a substitute.
 - **Every item balances.** Stock plus purchases equals use plus spoilage plus leftovers. Purchases are whole packs, use is exactly what went into the meals, and leftovers are what's in date on the last day. The figures still add up after rounding, and each is within 0.001 of the exact amount, as is "Left if on time".
-- **The order is the right size.** More packs would change no meal, and fewer of any item would, whatever else is bought. That is with the meals planned a day at a time. It doesn't say that no cleverer plan could supply a day that's named (see [NOTES.md](NOTES.md)).
-- **The report's tables leave nothing out.** ORDER has a row for each item that the plan buys, with its supplier and its number of packs. CANNOT BE SUPPLIED has one for each dish that anyone goes without, with its date, menu, item and servings. LEFTOVERS has one for each item that was aboard or bought, with its figures. This stops at the rows: laying them out as text is only tested.
+- **The order is the right size.** More packs of any rows would change no meal. Fewer of any row would, whatever is bought of other items, unless another of the item's rows makes up for it. That is with the meals planned a day at a time. It doesn't say that no cleverer plan could supply a day that's named (see [NOTES.md](NOTES.md)).
+- **The order is the cheapest.** It takes each item from at most two rows, and no other such order supplies the same meals for less. Nor does any beat it on a tie, for any item.
+- **No price changes a meal.** Two voyages that differ only in their prices get the same meals.
+- **The costs add up to the cent.** A line's cost is its packs times its price. COST has each supplier that's ordered from once, with the sum of its lines, and then the sum of all the lines. That is in whole cents: spelling them with two decimals is only tested.
+- **A pack is refused as too small** just if its item has several rows and the meals use more than 100,000 times its contents. Which row is named is only tested.
+- **The report's tables leave nothing out.** ORDER has a row for each catalog row that the plan buys, with its supplier and its number of packs. CANNOT BE SUPPLIED has one for each dish that anyone goes without, with its date, menu, item and servings. LEFTOVERS has one for each item that was aboard or bought, with its figures. This stops at the rows: laying them out as text is only tested.
 - **Every gap and odd name is found once, and nothing else is.** Those are a menu's cycle days that come up with nothing listed, in rising order, the items with no stock row and no catalog row, and the items with a stock row that no menu can use. This stops at the lists: matching the names beforehand, and putting the lists into TO CHECK, are only tested.
-- **A short day is never passed over.** Such days are counted exactly. Unless the command exits with 3 or is cut off, as by a closed pipe, it has printed the report on the order that it chose, and it exits with 1 if there's such a day and with 0 if there's none. If it takes its options but can't read a voyage from the files, it exits with 2.
+- **A short day is never passed over.** Such days are counted exactly. Unless the command exits with 3 or is cut off, as by a closed pipe, it has printed the report on the order that it chose, and it exits with 1 if there's such a day and with 0 if there's none. If it takes its options but can't read a voyage from the files, or refuses a pack as too small, it exits with 2.
 - **No voyage of more than 1,000 days is planned,** and no file is read for one.
 
-The claims on `walk` in [src/plan.stet](src/plan.stet) state most of this, in the terms of [src/supply.stet](src/supply.stet). The order's size is `order_is_right_size` in [src/order.stet](src/order.stet).
+The claims on `walk` in [src/plan.stet](src/plan.stet) state most of this, in the terms of [src/supply.stet](src/supply.stet). The order's size and cost are `order_is_right_size`, `order_is_cheapest` and `prices_change_no_meal` in [src/order.stet](src/order.stet).
 
 ## What's only tested
-- Reading the options and the files: that every row is counted, matching names, converting units, dating purchases, scaling substitutes, and finding mistakes.
+- Reading the options and the files: that every row is counted, matching names and suppliers, reading prices, converting units, dating purchases, scaling substitutes, and finding mistakes.
 - The report's text: the summary, TO CHECK's sentences and ranges and that it changes no other line, the SUBSTITUTIONS table, a shortage's amount and reason, how figures are spelled, the order of rows, and putting the rows and sections together.
 - That a voyage of 1,000 days is accepted, and that a longer one gives exit code 2 and its message.
 - That the command exits with 3 only if its output can't be written.
 
-Besides the worked examples, one test runs the command on generated files, reads the packs from the printed order, and compares the whole report and the exit code with a slow model's. Those voyages have three items and last up to a week. Another compares TO CHECK with a model that reads the files' own text, on longer cycles and more names. [test/large.sh](test/large.sh) runs a year with 3,000 items, 1,000 days with 9,000 slips, and the largest amounts.
+Besides the worked examples, one test runs the command on generated files, reads the packs from the printed order, and compares the whole report and the exit code with a slow model's. It does that with and without `--cheapest`, and the model tries every mix of two rows. Those voyages have three items and last up to a week. Another compares TO CHECK with a model that reads the files' own text, on longer cycles and more names. [test/large.sh](test/large.sh) runs a year with 3,000 items, 1,000 days with 9,000 slips, and the largest amounts. [test/cheapest.sh](test/cheapest.sh) runs a year with 3,000 items of five and of ten rows, each near the limit of 100,000 packs, which takes about a second.
 
 ## What's checked at run time
 Arithmetic is checked for overflow, and positions in lists for their range. A run that fails such a check stops without printing an order. That this never happens is only tested.

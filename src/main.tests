@@ -608,6 +608,27 @@ test "the cheapest mix of packs, with its cost" with scenarios {
   })
 }
 
+const readme: [u8] = embed "../README.md"
+const cheapest_example = embed "../example-cheapest/"
+
+fn is_shown(block: Str) -> Bool {
+  indented = block.lines().map(line => if line.is_empty() { "" } else { "    {line}" })
+  readme.contains("\n\n{indented.join("\n")}\n\n")
+}
+
+test "the example with several packs runs as README.md shows" with scenarios {
+  with_tool(() => {
+    for (name, contents) in cheapest_example {
+      write_file("ship/{name}", contents)
+      if name == "catalog.csv" { expect is_shown(contents.utf8_lossy()) }
+    }
+
+    result = run_command("{ten_days} --cheapest")
+    expect is_shown("tmp/main {ten_days.replace("ship", "example-cheapest")} --cheapest")
+    expect result.exit_code == 0 and is_shown(result.stdout)
+  })
+}
+
 test "an item is ordered from two rows at most" with scenarios {
   rows = Rows {
     ..priced,

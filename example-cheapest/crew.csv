@@ -1,0 +1,2 @@
+date,crew
+2027-02-01,20

@@ -1,0 +1,2 @@
+menu,cycle_days,day_one
+Daily,1,2027-02-01

@@ -1,0 +1,1 @@
+item,amount,use_by

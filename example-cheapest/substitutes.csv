@@ -1,0 +1,1 @@
+item,amount,substitute,substitute_amount
