@@ -103,13 +103,6 @@ fn mixes_to_try(offers: [Offer], gaps: [Gap]) -> List<Mix> {
   prove are_largest(offers, gaps, in_all, once_expired)
   var mixes = List<Mix>()
   for late in 0..offers.size {
-    invariant every mix in mixes { is_allowed(offers, mix) and closes(offers, mix, gaps) }
-    invariant every done in 0..late {
-      once_expired[done] > 0 or every early in 0..offers.size {
-        has_best_of_two(mixes, offers, early, done, in_all, once_expired[early])
-      }
-    }
-
     // One of the offers has to last through the last gap. The other may expire sooner.
     if once_expired[late] > 0 { continue }
     for early in 0..offers.size {

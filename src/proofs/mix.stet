@@ -31,10 +31,6 @@ proof fn is_transitive(offers: [Offer], first: [Packs], second: [Packs], third: 
       packs_of(first, sooner) == packs_of(second, sooner)
         and packs_of(second, sooner) == packs_of(third, sooner)
     }
-
-    prove if cost_of(offers, first) == cost_of(offers, third) and first.sum() == third.sum() {
-      packs_of(first, at) > packs_of(third, at)
-    }
   }
 }
 
@@ -45,8 +41,6 @@ pub proof fn more_is_no_better(offers: [Offer], fewer: [Packs], more: [Packs]) {
   claim fewer == more or not is_no_worse(offers, more, fewer)
 
   prove cost_of(offers, fewer) <= cost_of(offers, more)
-  prove fewer.sum() <= more.sum()
-  prove fewer == more or fewer.sum() < more.sum()
 }
 
 // The mix has these packs of two offers, which may be the same one, and no others.
@@ -82,7 +76,6 @@ proof fn totals_of_two(
     early,
     late,
   )
-  sum_of_two(mix.map(packs => packs + 0), early, late)
   sum_of_two(mix.map(packs => if packs > 0 { 1 } else { 0 }), early, late)
 }
 
@@ -166,7 +159,6 @@ proof fn two_close_the_gaps(
   require is_of_two(mix, offers, early, late, in_all, once_expired[early])
   claim is_allowed(offers, mix) and closes(offers, mix, gaps)
 
-  totals_of_two(offers, mix, early, early_part(mix, early, late), late, mix[late])
   prove every gap in gaps { gap.amount <= bought_for(offers, mix, gap.since) } by {
     bought_of_two(offers, mix, early, early_part(mix, early, late), late, mix[late], gap.since)
   }
@@ -188,15 +180,10 @@ proof fn two_were_tried(
     }
   }
 
-  prove offers.size > 0
-
   first = mix.find_where(packs => packs > 0) else 0
   last = mix.find_last_where(packs => packs > 0) else 0
   prove every at in 0..mix.size { at == first or at == last or mix[at] == 0 } by {
-    if first < at < last and mix[at] > 0 {
-      prove mix[..at].count(packs => packs > 0) >= 1
-      prove mix[at + 1..].count(packs => packs > 0) >= 1
-    }
+    if first < at < last and mix[at] > 0 { prove mix[..at].count(packs => packs > 0) >= 1 }
   }
 
   (early, late) = if offers[first].use_by <= offers[last].use_by {
@@ -206,7 +193,6 @@ proof fn two_were_tried(
   }
 
   count = early_part(mix, early, late)
-  prove has_just(mix, early, count, late, mix[late])
   prove every gap in gaps {
     gap.since <= offers[late].use_by
       and gap.amount <= count * offers[early].size + mix[late] * offers[late].size
@@ -214,8 +200,6 @@ proof fn two_were_tried(
   } by {
     bought_of_two(offers, mix, early, count, late, mix[late], gap.since)
   }
-
-  prove once_expired[late] == 0 and is_of_two(mix, offers, early, late, in_all, once_expired[early])
 }
 
 // One weight stands for a pack's price, for its being a pack, and for the tie that it would win.
@@ -267,9 +251,9 @@ proof fn lighter_is_no_worse(
     0
   }
 
+  // The weights differ by a number whose digits are these three, so the first that isn't 0 decides.
   higher_digit_decides(dearer * scale + more, behind, scale)
   higher_digit_decides(dearer, more, scale)
-  prove dearer == cost_of(offers, mix) - cost_of(offers, other)
   if dearer == 0 and more == 0 {
     prove mix == other or packs_of(mix, min(early, late)) > packs_of(other, min(early, late))
   }
@@ -305,12 +289,6 @@ proof fn counts_give_best(
   claim has_best_of_two(mixes, offers, early, late, in_all, late_amount)
 
   (early_size, late_size) = (offers[early].size, offers[late].size)
-  prove every at in 0..mixes.size {
-    is_of_two(mixes[at], offers, early, late, in_all, late_amount)
-  } by {
-    mul_nonnegative(counts[at], early_size)
-    mul_nonnegative(fewest(rest - counts[at] * early_size, late_size), late_size)
-  }
 
   prove every other: Mix {
     if is_of_two(other, offers, early, late, in_all, late_amount) {
@@ -319,7 +297,6 @@ proof fn counts_give_best(
   } by {
     count = early_part(other, early, late)
     scale = 1 + count + other[late] + counts.sum() + least + fewest(rest, late_size)
-    is_fewest(late_amount, late_size, other[late])
     trial = Trial {
       count,
       others: other[late] - least,
@@ -328,10 +305,7 @@ proof fn counts_give_best(
     }
 
     mul_nonnegative(count, early_size)
-    mul_nonnegative(trial.others, late_size)
-    prove is_valid(trial, early_size, late_size, rest)
     if counts.find_where(tried => matches(tried, trial, early_size, late_size, rest)) is some(at) {
-      mul_nonnegative(counts[at], early_size)
       is_fewest(rest - counts[at] * early_size, late_size, fewest(rest, late_size))
       others = least + fewest(rest - counts[at] * early_size, late_size)
       lighter_is_no_worse(
@@ -407,30 +381,14 @@ spec fn reduced(trial: Trial, step: Step) -> Trial {
   }
 }
 
-proof fn too_many_are_no_better(step: Step, trial: Trial) {
-  require is_step(step) and is_valid(trial, step.size, step.other_size, step.amount)
-  require trial.count > step.most
-  claim matches(step.most + 1, trial, step.size, step.other_size, step.amount)
-
-  mul_monotonic(step.most + 1, trial.count, trial.weight)
-  mul_nonnegative(trial.others, trial.other_weight)
-}
-
 proof fn takes_least(step: Step, trial: Trial) {
   require is_step(step) and is_valid(trial, step.size, step.other_size, step.amount)
   require trial.count <= step.most
   claim reduced(trial, step).count >= 0
   claim reduced(trial, step).count * step.other_size + trial.count * step.remainder >= step.rest
 
-  mul_monotonic(trial.count, step.most, step.remainder)
-  mul_nonnegative(step.times, trial.count)
   prove trial.count * step.size
     == step.times * trial.count * step.other_size + trial.count * step.remainder
-  is_fewest(
-    step.amount - step.most * step.remainder,
-    step.other_size,
-    trial.others + step.times * trial.count,
-  )
 }
 
 // A count that closes the rest, with `more` others, and weighs no more in those terms.
@@ -443,16 +401,7 @@ proof fn lifts(step: Step, trial: Trial, count: Int, more: Int) {
   claim matches(count, trial, step.size, step.other_size, step.amount)
 
   others = more + step.least - step.times * count
-  mul_monotonic(count, step.most, step.size)
-  prove count * step.size == step.times * count * step.other_size + count * step.remainder
-  prove others * step.other_size >= step.amount - count * step.size
-  prove others >= 0
   is_fewest(step.amount - count * step.size, step.other_size, others)
-  mul_monotonic(
-    fewest(step.amount - count * step.size, step.other_size),
-    others,
-    trial.other_weight,
-  )
 }
 
 proof fn step_finds_best(step: Step, inner: [Packs], counts: [Packs], trial: Trial) {
@@ -476,23 +425,18 @@ proof fn step_finds_best(step: Step, inner: [Packs], counts: [Packs], trial: Tri
   }
 
   smaller = reduced(trial, step)
-  if trial.count > step.most {
-    too_many_are_no_better(step, trial)
-  } else {
+
+  // A trial with more than the most that fit is matched by `most + 1`, which needs no step.
+  if trial.count <= step.most {
     takes_least(step, trial)
-    mul_nonnegative(smaller.count, trial.other_weight)
     if smaller.other_weight <= 0 {
-      mul_monotonic(trial.count, step.most, -smaller.other_weight)
       lifts(step, trial, step.most, 0)
     } else if step.rest <= 0 {
-      mul_nonnegative(trial.count, smaller.other_weight)
       lifts(step, trial, 0, 0)
     } else {
-      prove is_valid(smaller, step.other_size, step.remainder, step.rest)
       if inner.first_where(
         more => matches(more, smaller, step.other_size, step.remainder, step.rest)
       ) is some(more) {
-        mul_nonnegative(more, step.other_size)
         is_fewest(step.rest - more * step.other_size, step.remainder, step.most)
         lifts(step, trial, fewest(step.rest - more * step.other_size, step.remainder), more)
       }

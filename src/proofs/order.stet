@@ -37,8 +37,6 @@ proof fn closing_the_gaps_is_enough(
     } by {
       day = draws[at].day
       prove drawn_since(draws, day) >= drawn_since(draws[at..], day)
-      prove drawn_since(draws[at..], day) == draws[at..].sum(draw => draw.amount)
-      prove drawn_since(draws, day) == eaten_in_all(days[day - departure..], item)
     }
   }
 }
@@ -58,7 +56,6 @@ proof fn no_gap_is_left(
     prove drawn_since(draws[..at], date) == 0
     prove drawn_since(draws[at..], date) <= draws[at..].sum(draw => draw.amount)
     prove gap_from(stock, draws, at) <= bought_for(offers, packs, draws[at].day)
-    prove bought_for(offers, packs, draws[at].day) <= bought_for(offers, packs, date)
   }
 }
 
@@ -296,10 +293,6 @@ proof fn same_ample_walk(
   require every item, packs in ample { is_enough(voyage, item, packs, days) }
   claim other_days == days
 
-  prove every item in 0..ample.size { other[item] == ample[item] } by {
-    same_asked(voyage, repriced, day_count(voyage), item)
-  }
-
   prove other == ample
   prove every offset, meals in other_days {
     meals.map(meal => meal.need) == needs_of(voyage, voyage.schedule.departure + offset)
@@ -309,7 +302,6 @@ proof fn same_ample_walk(
           .map(item => most_at_dawn(voyage, ample, other_days[..offset], item)),
       )
   } by {
-    same_needs(voyage, repriced, voyage.schedule.departure + offset)
     prove every item in 0..ample.size {
       most_at_dawn(voyage, ample, other_days[..offset], item)
         == most_at_dawn(repriced, ample, other_days[..offset], item)
@@ -324,22 +316,6 @@ proof fn same_ample_walk(
   }
 
   same_walk(voyage, ample, days, ample, other_days)
-}
-
-proof fn same_needs(voyage: Voyage, repriced: Voyage, day: Int) {
-  require differs_only_in_prices(voyage, repriced)
-    and voyage.schedule.departure <= day <= voyage.schedule.last_day
-  claim needs_of(repriced, day) == needs_of(voyage, day)
-}
-
-proof fn same_asked(voyage: Voyage, repriced: Voyage, count: Int, item: Int) {
-  require differs_only_in_prices(voyage, repriced) and count <= day_count(voyage)
-  claim asked_in(repriced, count, item) == asked_in(voyage, count, item)
-
-  if count > 0 {
-    same_asked(voyage, repriced, count - 1, item)
-    same_needs(voyage, repriced, voyage.schedule.departure + count - 1)
-  }
 }
 
 proof fn same_left(voyage: Voyage, repriced: Voyage, packs: [Mix], days: [List<Meal>], item: Int) {
