@@ -1,7 +1,7 @@
 # Notes
 
 ## Open questions about the spec
-None.
+**Should `Cost in USD` add up?** The currency ticket rounds each line of COST by itself, `Total` included, which can break rule 12. Two lines of 10.50 at a rate of 0.75 are 7.88 each, but their total of 21.00 would be 15.75. The ticket doesn't lift that rule, so it's kept, and the total is 15.76 (rule 14). Wherever the ticket's figures do add up, they are the ones printed. If rule 12 is only meant for the catalog's currency, COST should convert its own `Cost` instead.
 
 ## Rules that must always hold
 1. No meal is planned from food that is past its date.
@@ -15,8 +15,10 @@ None.
 9. A voyage has at most 1,000 days, from departure through the last reserve day. A longer one is refused before any file is read.
 10. With `--cheapest`, the meals are those that the ship would get with no end of every row's packs. No price ever changes a meal.
 11. An item is ordered from at most two of its rows, and no such order supplies the same meals for less. Ties go to the fewest packs, and then to the most packs of the item's first row, then of its second, and so on.
-12. The costs add up to the cent: by line, by supplier and in total.
+12. The costs add up to the cent: by line, by supplier and in total. So do the converted costs.
 13. Each row that's ordered is a lot with its own date, and rules 1 to 6 hold with several packs of an item too.
+14. With `--currency` and `--rate`, each line of ORDER has its cost times the rate, to the nearest cent, with half a cent going up. COST has the sums of those figures.
+15. Converting changes no meal, no pack, no amount in the catalog's currency and no exit code.
 
 ## Other rules
 - It's the ship that is late, which the reserve days cover. The order is aboard before the first meal of the day of departure.
@@ -26,6 +28,7 @@ None.
 - Without `--cheapest`, the catalog has one pack for each item, and a second is refused. Prices aren't read, and each row's supplier is printed as that row spells it.
 - With it, a row's contents are compared as they're written, so `25 kg` doesn't repeat `25000 g`, nor `6 x 2 l` `12 x 1 l`.
 - A price has digits on both sides of any point, and no sign, so `.5`, `48.`, `+48` and `48.500` are mistakes. Every row needs one, even if no menu uses its item.
+- A rate is written as a price is, so `.75`, `1.`, `+1` and `0.7500000` are mistakes. A currency's code needn't be a real one. Both are checked before any file is read, even if there's nothing to order.
 - The limit of 100,000 times a row's contents counts all that the meals use, even from the stock or as a substitute. It's checked once the files have no other mistake.
 - Every menu feeds the whole crew, and an ingredient that's listed twice for a day is served twice.
 - Nobody can sign off a ship that is late. From the day of arrival on, the count never falls below that of the last day at sea, though it may rise above it. A rise in port may fall back, to that count.
