@@ -10,11 +10,16 @@ pub type Cents = i128 where it >= 0
 pub fn parse_price(cell: Str) -> Price? {
   claim result != 0
 
-  (whole, after_point) = cell.cut('.')
-  decimals = after_point else "00"
-  if whole.is_empty() or decimals.is_empty() or decimals.size > 2 { return none }
-  cents = try "{whole}{decimals.pad_end(2, '0')}".parse_digits(10)
+  cents = try parse_plain(cell, places: 2)
   if cents == 0 { none } else { Price.of(cents) }
+}
+
+// Reads a number with no sign and at most so many decimals, in units of the last of them.
+pub fn parse_plain(written: Str, places: Size) -> Int? {
+  (whole, after_point) = written.cut('.')
+  decimals = after_point else "0"
+  if whole.is_empty() or decimals.is_empty() or decimals.size > places { return none }
+  "{whole}{decimals.pad_end(places, '0')}".parse_digits(10)
 }
 
 pub fn text(cents: Cents) -> Text { "{cents / 100}.{Int(cents % 100).zero_pad(2)}" }
