@@ -1,5 +1,7 @@
 // Lists an order's lines, and adds up what they cost.
+import big
 import unicode
+import ./currency { Converted, Rate }
 import ./mix { Mix, Packs, cost_of }
 import ./money { Cents }
 import ./voyage { Item, Offer }
@@ -64,5 +66,23 @@ pub fn by_supplier(ordered: [Line]) -> Map<Text, Cents> {
 
   var owed = Map<Text, Cents>()
   for line in ordered { owed.get_or_insert(line.offer.supplier, 0) += line.cost() }
+  owed
+}
+
+// Converts each line and then adds, since converting a sum can differ from that by some cents.
+pub fn converted_total(ordered: [Line], rate: Rate) -> Converted {
+  var total = big.Integer.from_int(0)
+  for line in ordered { total = total.add(rate.convert(line.cost())) }
+  total
+}
+
+// Returns each supplier's part of `converted_total`.
+pub fn converted_by_supplier(ordered: [Line], rate: Rate) -> Map<Text, Converted> {
+  var owed = Map<Text, Converted>()
+  for line in ordered {
+    edit cents = owed.get_or_insert(line.offer.supplier, big.Integer.from_int(0))
+    cents = cents.add(rate.convert(line.cost()))
+  }
+
   owed
 }

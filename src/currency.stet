@@ -23,6 +23,12 @@ pub Rate is FromText {
   }
 }
 
+pub type Code = Text
+  where it.size == 3 and it.bytes.all(byte => byte.is_letter()),
+    "must be three letters from A to Z, such as USD"
+
+pub data Currency { code: Code, rate: Rate }
+
 // Cents of the owner's currency. The largest costs at the highest rate don't fit in an i128.
 pub type Converted = big.Integer
 

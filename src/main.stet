@@ -3,6 +3,7 @@ import cli
 import io
 import system
 import time
+import ./currency { Code, Currency, Rate }
 import ./galley { unfed }
 import ./input
 import ./order
@@ -20,16 +21,23 @@ data Options {
   arrive: time.Date,  // the day that the ship is due at its next supply port
   reserve_days: ReserveDays,  // how many more days to feed, in case it's late
   cheapest: Bool,  // read the catalog's prices, and order each item's cheapest mix of packs
+  currency: Code?,  // also show the costs in this currency, such as USD
+  rate: Rate?,  // what one unit of the catalog's currency is worth in that one
 }
   where depart <= arrive, "--arrive is before --depart",
     reserve_days < max_voyage_days - (arrive.day_number() - depart.day_number()),
-    "a voyage is at most 1,000 days, from --depart through the last reserve day"
+    "a voyage is at most 1,000 days, from --depart through the last reserve day",
+    cheapest or (currency is none and rate is none), "--currency and --rate need --cheapest",
+    currency is none or rate is not none, "--currency needs --rate",
+    rate is none or currency is not none, "--rate needs --currency"
 
 Options is cli.Cli {
   folder as "FOLDER"
   depart as "--depart DATE"
   arrive as "--arrive DATE"
   reserve_days as "--reserve-days N"
+  currency as "--currency CODE"
+  rate as "--rate RATE"
 }
 
 fn Options.schedule(self) -> Schedule? {
@@ -43,6 +51,8 @@ fn Options.schedule(self) -> Schedule? {
     last_day: last_day.day_number(),
   }
 }
+
+fn Options.billed_in(self) -> Currency? { Currency { code: try @currency, rate: try @rate } }
 
 spec fn days_asked(options: Options) -> Int {
   options.arrive.day_number() - options.depart.day_number() + 1 + options.reserve_days
@@ -79,18 +89,18 @@ fn main() -> u8 {
 
   // A voyage that was read gets its report, unless one of several packs is too small.
   claim after input.read_voyage(_, _, _) returned trip {
-    report.write(trip, _, _) returned _ or order.choose_packs(trip) failed _
+    report.write(trip, _, _, _) returned _ or order.choose_packs(trip) failed _
   }
 
   // The report is of the chosen order, and of the walk with that order aboard.
-  claim before report.write(trip, packs, walked) {
+  claim before report.write(trip, packs, walked, _) {
     order.choose_packs(trip) returned packs and plan.walk(trip, packs) returned walked
   }
 
-  claim every report.write(_, _, _) returned text { result == 3 or io.printed() == text.bytes }
+  claim every report.write(_, _, _, _) returned text { result == 3 or io.printed() == text.bytes }
 
   // A plan in which anyone goes without never exits with 0.
-  claim after report.write(_, _, walked) returned _ {
+  claim after report.write(_, _, walked, _) returned _ {
     result == 3
       or result == if walked.days.any(meals => meals.any(meal => unfed(meal) > 0)) { 1 } else { 0 }
   }
@@ -106,7 +116,7 @@ fn main() -> u8 {
 
   packs = order.choose_packs(trip) catch e { return report_error(2, e.describe()) }
   walked = plan.walk(trip, packs)
-  io.with_stdout(print => print(report.write(trip, packs, walked))) catch e {
+  io.with_stdout(print => print(report.write(trip, packs, walked, options.billed_in()))) catch e {
     return report_error(3, "the output is incomplete: {e.text()}")
   }
 

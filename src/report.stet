@@ -3,6 +3,7 @@ import time
 import unicode
 import ./amounts { Amount }
 import ./bill { Line, exact_cost, owed_to }
+import ./currency { Currency, Rate }
 import ./figures
 import ./galley { Meal, unfed }
 import ./locker { Day }
@@ -12,13 +13,14 @@ import ./plan { Account, Plan }
 import ./slips
 import ./voyage { DayCount, Item, Menu, Schedule, Voyage }
 
-pub fn write(voyage: Voyage, packs: [Mix], walked: Plan) -> Text {
+// With `billed_in`, a priced voyage's costs are shown in that currency too.
+pub fn write(voyage: Voyage, packs: [Mix], walked: Plan, billed_in: Currency? = none) -> Text {
   sections = [
     summary(voyage, walked),
     to_check(voyage),
     shortages(voyage, walked),
-    order(voyage, packs),
-    costs(voyage, packs),
+    order(voyage, packs, billed_in),
+    costs(voyage, packs, billed_in),
     substitutions(voyage.items, walked),
     balance(voyage, walked),
   ]
@@ -93,7 +95,15 @@ fn sorted_names(items: [Item], positions: [Size]) -> List<Text> {
 }
 
 fn shortages(voyage: Voyage, walked: Plan) -> Text {
-  headings = ["Date", "Menu", "Item", "Servings", "Short by", "Unit", "Why it isn't ordered"]
+  headings: List<Text> = [
+    "Date",
+    "Menu",
+    "Item",
+    "Servings",
+    "Short by",
+    "Unit",
+    "Why it isn't ordered",
+  ]
   section("CANNOT BE SUPPLIED", headings, shortage_rows(voyage, walked), numbers: [3, 4])
 }
 
@@ -145,15 +155,19 @@ fn shortage(voyage: Voyage, meal: Meal) -> List<Text> {
   ]
 }
 
-fn order(voyage: Voyage, packs: [Mix]) -> Text {
-  rows = order_rows(voyage.items, packs, voyage.is_priced)
+fn order(voyage: Voyage, packs: [Mix], billed_in: Currency?) -> Text {
+  rows = order_rows(voyage.items, packs, voyage.is_priced, billed_in?.rate)
   if rows.is_empty() { return "ORDER\nNothing to order.\n" }
-  var headings: List<Str> = ["Supplier", "Item", "Packs", "Pack"]
-  if voyage.is_priced { headings.extend(["Price", "Cost"]) }
-  section("ORDER", headings, rows, numbers: [2, 4, 5])
+  var headings: List<Text> = ["Supplier", "Item", "Packs", "Pack"]
+  if voyage.is_priced { headings.extend(["Price"] + cost_headings(billed_in)) }
+  section("ORDER", headings, rows, numbers: [2, 4, 5, 6])
 }
 
-fn order_rows(items: [Item], packs: [Mix], is_priced: Bool) -> List<List<Text>> {
+fn cost_headings(billed_in: Currency?) -> List<Text> {
+  if billed_in is some(owners) { ["Cost", "Cost in {owners.code.upper_ascii()}"] } else { ["Cost"] }
+}
+
+fn order_rows(items: [Item], packs: [Mix], is_priced: Bool, rate: Rate?) -> List<List<Text>> {
   require packs.size == items.size
 
   // All that the plan buys has a row, and nothing else has.
@@ -162,27 +176,26 @@ fn order_rows(items: [Item], packs: [Mix], is_priced: Bool) -> List<List<Text>> 
     every row, count in packs[at] {
       if count > 0 {
         line = Line { item: item.name, offer: item.offers[row], packs: count }
-        result.any(cells => orders(cells, line, is_priced))
+        result.any(cells => orders(cells, line, is_priced, rate))
       }
     }
   }
 
-  bill.lines(items, packs).map(line => order_row(line, is_priced))
+  bill.lines(items, packs).map(line => order_row(line, is_priced, rate))
 }
 
-fn order_row(line: Line, is_priced: Bool) -> List<Text> {
-  claim orders(result, line, is_priced)
+fn order_row(line: Line, is_priced: Bool, rate: Rate?) -> List<Text> {
+  claim orders(result, line, is_priced, rate)
 
-  row: List<Text> = [line.offer.supplier, line.item, "{line.packs}", line.offer.pack]
-  if is_priced {
-    row + [money.text(line.offer.price), money.text(line.cost())]
-  } else {
-    row
-  }
+  var row: List<Text> = [line.offer.supplier, line.item, "{line.packs}", line.offer.pack]
+  if not is_priced { return row }
+  row += [money.text(line.offer.price), money.text(line.cost())]
+  if rate is some(given) { row.push(currency.text(given.convert(line.cost()))) }
+  row
 }
 
-spec fn orders(row: [Text], line: Line, is_priced: Bool) -> Bool {
-  row.size == (if is_priced { 6 } else { 4 })
+spec fn orders(row: [Text], line: Line, is_priced: Bool, rate: Rate?) -> Bool {
+  row.size == (if not is_priced { 4 } else if rate is none { 6 } else { 7 })
     and row[..4] == [line.offer.supplier, line.item, "{line.packs}", line.offer.pack]
     and if is_priced {
       shows(row[4], line.offer.price) and shows(row[5], exact_cost(line))
@@ -193,9 +206,16 @@ spec fn shows(cell: Str, cents: Int) -> Bool {
   Cents.of(cents) is some(fitting) and cell == money.text(fitting)
 }
 
-fn costs(voyage: Voyage, packs: [Mix]) -> Text {
+fn costs(voyage: Voyage, packs: [Mix], billed_in: Currency?) -> Text {
   if not voyage.is_priced { return "" }
-  section("COST", ["Supplier", "Cost"], cost_rows(bill.lines(voyage.items, packs)), numbers: [1])
+  lines = bill.lines(voyage.items, packs)
+  rows = if billed_in is some(owners) {
+    converted_cost_rows(lines, owners.rate)
+  } else {
+    cost_rows(lines)
+  }
+
+  section("COST", ["Supplier"] + cost_headings(billed_in), rows, numbers: [1, 2])
 }
 
 fn cost_rows(lines: [Line]) -> List<List<Text>> {
@@ -230,6 +250,16 @@ fn cost_rows(lines: [Line]) -> List<List<Text>> {
 }
 
 fn cost_row(name: Str, cents: Cents) -> List<Text> { [name, money.text(cents)] }
+
+fn converted_cost_rows(lines: [Line], rate: Rate) -> List<List<Text>> {
+  rows = cost_rows(lines)
+  owed = bill.converted_by_supplier(lines, rate)
+  List.filled_by(rows.size, at => {
+    // The total is known by its place, since a supplier may be called Total too.
+    cents = if at == rows.size - 1 { bill.converted_total(lines, rate) } else { owed[rows[at][0]] }
+    rows[at] + [currency.text(cents)]
+  })
+}
 
 data Spell { first: Day, last: Day, servings: Int }
 
@@ -271,7 +301,9 @@ fn substitutions(items: [Item], walked: Plan) -> Text {
 fn balance(voyage: Voyage, walked: Plan) -> Text {
   title =
     "LEFTOVERS after {date(voyage.schedule.last_day)} (stock + bought = used + spoiled + left)"
-  headings = ["Item", "Unit", "Stock", "Bought", "Used", "Spoiled", "Left", "Left if on time"]
+  headings: List<Text> = [
+    "Item", "Unit", "Stock", "Bought", "Used", "Spoiled", "Left", "Left if on time",
+  ]
   section(title, headings, balance_rows(voyage.items, walked), numbers: [2, 3, 4, 5, 6, 7])
 }
 
@@ -328,13 +360,13 @@ fn by_names(rows: [List<Text>]) -> List<List<Text>> {
 }
 
 // Returns nothing if there are no rows. `numbers` has the columns to align on the right.
-fn section(title: Str, headings: [Str], rows: [List<Text>], numbers: [Int]) -> Text {
+fn section(title: Str, headings: [Text], rows: [List<Text>], numbers: [Int]) -> Text {
   if rows.is_empty() { return "" }
   alignments = List.filled_by(headings.size, column => {
     if numbers.has(column) { unicode.Align.right } else { unicode.Align.left }
   })
 
-  "{title}\n{unicode.format_table([headings.map(heading => Text(heading))] + rows, alignments)}"
+  "{title}\n{unicode.format_table([headings] + rows, alignments)}"
 }
 
 fn date(day: Day) -> time.Date { time.Date.from_day_number(day) }
