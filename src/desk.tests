@@ -13,6 +13,7 @@ import ./voyage { CrewCount, Ingredient, Item, Menu, Offer, Portion, Schedule, V
 type Pair = Int where 1 <= it <= 2
 type Few = Int where 1 <= it <= 3
 type Quarters = Int where 1 <= it <= 6
+pub type Percent = Int where 1 <= it <= 300
 type Count = Int where 0 <= it <= 3
 
 // Day 0 is 2028-02-25, so that a voyage passes a leap day and the month's end.
@@ -57,6 +58,7 @@ pub data Desk {
   catalog: [[CatalogRow?; 3]; 3],
   substitutes: [SubstituteRow; 10],
   is_priced: Bool,
+  rate: Percent?,
 }
 
 fn Desk.schedule(self) -> Schedule {
@@ -109,9 +111,15 @@ fn Desk.offers(self, food: Food) -> List<Offer> {
 
 fn money(cents: Int) -> Text { (F64(cents) / 100.0).to_fixed(2) }
 
+// A float holds half a cent exactly, and `round` takes it up.
+fn converted(cents: Int, rate: Percent) -> Int {
+  (F64(cents * rate) / 100.0).round().to_int() else panic("a cost is small")
+}
+
 pub fn Desk.options(self) -> Text {
+  billing = if @rate is some(rate) { " --currency nZd --rate {money(rate)}" } else { "" }
   "--depart {date(1)} --arrive {date(1 + @days_at_sea)} --reserve-days {@reserve_days}"
-    + if @is_priced { " --cheapest" } else { "" }
+    + if @is_priced { " --cheapest{billing}" } else { "" }
 }
 
 fn Desk.texts(self) -> Texts {
@@ -241,7 +249,7 @@ pub fn Desk.expected(self, packs: [Mix]) -> (Int, List<Text>) {
   lines = summary(voyage, served, Set.of(short.map(dish => dish.day)).size)
     + checklist.expected(@texts(), date(1), date(voyage.schedule.last_day))
     + shortages(voyage, short)
-    + order(voyage, packs)
+    + order(voyage, packs, @rate)
     + substitutions(served)
     + leftovers(voyage, outcome)
 
@@ -281,33 +289,43 @@ fn shortages(voyage: Voyage, short: [Dish]) -> List<Text> {
   section("CANNOT BE SUPPLIED", "Date|Menu|Item|Servings|Short by|Unit|Why it isn't ordered", rows)
 }
 
-fn order(voyage: Voyage, packs: [Mix]) -> List<Text> {
-  var rows = List<Text>(), costs = List<Text>(), total = 0
+fn order(voyage: Voyage, packs: [Mix], rate: Percent?) -> List<Text> {
+  var rows = List<Text>(), costs = List<Text>(), total = 0, total_billed = 0
   for supplier in ["agent", "Farm", "Wharf"] {
-    var owed = 0
+    var owed = 0, billed = 0
     for food in Food.all {
       for at, offer in voyage.items[Int(food)].offers {
         count = Int(packs[Int(food)][at])
         if count == 0 or offer.supplier != supplier { continue }
+        cost = count * offer.price
+        in_nzd = if rate is some(percent) { converted(cost, percent) } else { 0 }
         prices = if voyage.is_priced {
-          "|{money(offer.price)}|{money(count * offer.price)}"
+          "|{money(offer.price)}|{cost_cells(cost, in_nzd, rate)}"
         } else {
           ""
         }
 
         rows.push("{supplier}|{food.title}|{count}|{offer.pack}{prices}")
-        owed += count * offer.price
+        owed += cost
+        billed += in_nzd
       }
     }
 
-    if owed > 0 { costs.push("{supplier}|{money(owed)}") }
+    if owed > 0 { costs.push("{supplier}|{cost_cells(owed, billed, rate)}") }
     total += owed
+    total_billed += billed
   }
 
   if rows.is_empty() { return ["", "ORDER", "Nothing to order."] }
   if not voyage.is_priced { return section("ORDER", "Supplier|Item|Packs|Pack", rows) }
-  section("ORDER", "Supplier|Item|Packs|Pack|Price|Cost", rows)
-    + section("COST", "Supplier|Cost", costs + ["Total|{money(total)}"])
+  headings = if rate is none { "Cost" } else { "Cost|Cost in NZD" }
+  costs.push("Total|{cost_cells(total, total_billed, rate)}")
+  section("ORDER", "Supplier|Item|Packs|Pack|Price|{headings}", rows)
+    + section("COST", "Supplier|{headings}", costs)
+}
+
+fn cost_cells(cents: Int, billed: Int, rate: Percent?) -> Text {
+  if rate is none { money(cents) } else { "{money(cents)}|{money(billed)}" }
 }
 
 fn substitutions(served: [Dish]) -> List<Text> {

@@ -445,12 +445,19 @@ fn expect_as_modeled(given: Desk) {
 
 test "the printed order is the right size, and the rest of the report follows from it" (given: Desk)
     with scenarios {
-  expect_as_modeled(Desk { ..given, is_priced: false })
+  expect_as_modeled(Desk { ..given, is_priced: false, rate: none })
 }
 
 test "with --cheapest, the printed order is the best mix, and its costs add up" (given: Desk)
     with scenarios {
-  expect_as_modeled(Desk { ..given, is_priced: true })
+  expect_as_modeled(Desk { ..given, is_priced: true, rate: none })
+}
+
+test "with a rate, the converted costs add up, and nothing else changes" (
+  given: Desk,
+  rate: desk.Percent,
+) with scenarios {
+  expect_as_modeled(Desk { ..given, is_priced: true, rate })
 }
 
 test "a voyage can be one day long" with scenarios {

@@ -47,11 +47,34 @@ expect_costs_add_up() {
     }'
 }
 
+# Checks that the file converted has each line's cost at a rate of 0.75, that those add up, and that
+# it's otherwise the same as the file out.
+expect_converted() {
+  awk '
+    function expect(is_right, message) { if (!is_right) { print message ": " $0 > "/dev/stderr"; exit 1 } }
+    function cents(cell) { sub(/\./, "", cell); return cell + 0 }
+    NF == 0 { section = "" }
+    section == "ORDER" {
+      expect(cents($NF) == int((cents($(NF - 1)) * 3 + 2) / 4), "wrongly converted")
+      owed[$1] += cents($NF)
+      owed["Total"] += cents($NF)
+    }
+    section == "COST" { expect(owed[$1] == cents($NF), "wrong converted sum") }
+    section != "" { sub(/ +[0-9.]+$/, "") }
+    /^(ORDER|COST)$/ { section = $1; print; getline; sub(/ +Cost in USD$/, "") }
+    { print }' converted > rest
+  cmp rest out
+}
+
 for rows in 5 10; do
   write_ship "$rows"
   timeout 50 "$PROGRAM" ship --depart 2027-01-01 --arrive 2027-12-21 --reserve-days 10 --cheapest > out
   expect_costs_add_up
 done
+
+timeout 50 "$PROGRAM" ship --depart 2027-01-01 --arrive 2027-12-21 --reserve-days 10 --cheapest \
+  --currency USD --rate 0.75 > converted
+expect_converted
 
 # The most people eat the largest portion for 1,000 days, from the smallest pack at the top price.
 printf 'date,crew\n2027-01-01,100000\n' > ship/crew.csv
@@ -61,3 +84,9 @@ printf 'item,amount,use_by\n' > ship/stock.csv
 printf 'item,supplier,pack,contents,shelf_days,price\nrice,s,grain,0.000001 g,none,1000000\n' > ship/catalog.csv
 "$PROGRAM" ship --depart 2027-01-01 --arrive 2027-01-01 --reserve-days 999 --cheapest > out
 grep -q '^Total     100000000000000000000000000000\.00$' out
+
+# With 200 such dishes at the highest rate, the converted cents are past 2^127.
+awk 'BEGIN { for (dish = 1; dish < 200; dish++) print "m,1,rice,1000000 kg" }' >> ship/ingredients.csv
+"$PROGRAM" ship --depart 2027-01-01 --arrive 2027-01-01 --reserve-days 999 --cheapest \
+  --currency USD --rate 100000 > out
+grep -Eq '^Total +20{31}\.00  20{36}\.00$' out
