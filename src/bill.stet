@@ -1,7 +1,7 @@
 // Lists an order's lines, and adds up what they cost.
 import big
 import unicode
-import ./currency { Converted, Rate }
+import ./currency { Converted, Rate, nearest_cent }
 import ./mix { Mix, Packs, cost_of }
 import ./money { Cents }
 import ./voyage { Item, Offer }
@@ -69,8 +69,16 @@ pub fn by_supplier(ordered: [Line]) -> Map<Text, Cents> {
   owed
 }
 
+pub spec fn billed_for(line: Line, rate: Rate) -> Int { nearest_cent(exact_cost(line), rate) }
+
 // Converts each line and then adds, since converting a sum can differ from that by some cents.
 pub fn converted_total(ordered: [Line], rate: Rate) -> Converted {
+  claim result.value() == ordered.sum(line => billed_for(line, rate))
+
+  // Rounding never costs the owner, or the desk, more than half a cent for each line.
+  claim (result.value() * 1_000_000 - ordered.sum(line => exact_cost(line)) * rate.millionths).abs()
+    <= ordered.size * 500_000
+
   var total = big.Integer.from_int(0)
   for line in ordered { total = total.add(rate.convert(line.cost())) }
   total
@@ -78,6 +86,20 @@ pub fn converted_total(ordered: [Line], rate: Rate) -> Converted {
 
 // Returns each supplier's part of `converted_total`.
 pub fn converted_by_supplier(ordered: [Line], rate: Rate) -> Map<Text, Converted> {
+  claim every supplier: Text {
+    result.has(supplier) == ordered.any(line => line.offer.supplier == supplier)
+  }
+
+  claim every supplier, cents in result {
+    cents.value() == ordered.sum(line => if line.offer.supplier == supplier {
+      billed_for(line, rate)
+    } else {
+      0
+    })
+  }
+
+  claim result.values().sum(cents => cents.value()) == ordered.sum(line => billed_for(line, rate))
+
   var owed = Map<Text, Converted>()
   for line in ordered {
     edit cents = owed.get_or_insert(line.offer.supplier, big.Integer.from_int(0))

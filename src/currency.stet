@@ -32,8 +32,14 @@ pub data Currency { code: Code, rate: Rate }
 // Cents of the owner's currency. The largest costs at the highest rate don't fit in an i128.
 pub type Converted = big.Integer
 
+pub spec fn nearest_cent(cents: Int, rate: Rate) -> Int {
+  (cents * rate.millionths + 500_000).floor_div(1_000_000)
+}
+
 // Returns the cost times the rate, to the nearest cent. Half a cent goes up.
 pub fn Rate.convert(self, cents: Cents) -> Converted {
+  claim result.value() == nearest_cent(cents, self)
+
   exact = big.Integer.from_i128(cents).mul_int(@millionths)
   exact.div_rounded(big.Integer.from_int(million), :half_up) else panic("a million isn't 0")
 }

@@ -181,11 +181,21 @@ fn order_rows(items: [Item], packs: [Mix], is_priced: Bool, rate: Rate?) -> List
     }
   }
 
+  // With a rate, each row ends with its own line's cost, converted.
+  claim if is_priced and rate is some(given) {
+    every at, line in bill.lines(items, packs) {
+      result[at][6] == currency.text(given.convert(line.cost()))
+    }
+  }
+
   bill.lines(items, packs).map(line => order_row(line, is_priced, rate))
 }
 
 fn order_row(line: Line, is_priced: Bool, rate: Rate?) -> List<Text> {
   claim orders(result, line, is_priced, rate)
+  claim if is_priced and rate is some(given) {
+    result[6] == currency.text(given.convert(line.cost()))
+  }
 
   var row: List<Text> = [line.offer.supplier, line.item, "{line.packs}", line.offer.pack]
   if not is_priced { return row }
@@ -252,6 +262,21 @@ fn cost_rows(lines: [Line]) -> List<List<Text>> {
 fn cost_row(name: Str, cents: Cents) -> List<Text> { [name, money.text(cents)] }
 
 fn converted_cost_rows(lines: [Line], rate: Rate) -> List<List<Text>> {
+  // Each row of `cost_rows` gains a last cell, with the total or with its own supplier's part.
+  claim result.size == cost_rows(lines).size
+  claim every at, row in cost_rows(lines) {
+    result[at].size == row.size + 1 and result[at][..row.size] == row
+  }
+
+  claim if result.last() is some(total) {
+    total.last() == currency.text(bill.converted_total(lines, rate))
+  }
+
+  claim every at in 0..result.size - 1 {
+    bill.converted_by_supplier(lines, rate).get(result[at][0]) is some(cents)
+      and result[at].last() == currency.text(cents)
+  }
+
   rows = cost_rows(lines)
   owed = bill.converted_by_supplier(lines, rate)
   List.filled_by(rows.size, at => {
