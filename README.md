@@ -73,6 +73,43 @@ A catalog that breaks one of these limits gives exit code 2, with its file and l
 
 All prices are taken to be in one currency. Suppliers match as items do, and are printed as they were first spelled in the catalog.
 
+## The cost in the shipowner's currency
+Two more options are given together, and only with `--cheapest`:
+- `--currency CODE` is three letters from A to Z, in any case, such as `USD`. It's printed in capitals.
+- `--rate RATE` is what one unit of the catalog's currency is worth in that one. It's a plain number from 0.000001 to 100000, written as a price is, but with at most six decimals.
+
+A bad code or rate, or either option without the other or without `--cheapest`, gives exit code 2, with the option's name, and no order. For the example above:
+
+    tmp/main example-cheapest --depart 2027-02-01 --arrive 2027-02-08 --reserve-days 2 --cheapest --currency USD --rate 0.7414
+
+That prints:
+
+    Departs 2027-02-01, due 2027-02-08, with 2 reserve days.
+    Meals for a crew of 20, over 10 days.
+    Every day's menus are supplied.
+
+    ORDER
+    Supplier  Item  Packs  Pack                Price   Cost  Cost in USD
+    Dairy     Milk      2  crate, 6 x 2 l      18.00  36.00        26.69
+    Grocer    Milk      3  UHT case, 12 x 1 l  31.20  93.60        69.40
+    Grocer    Rice      2  sack, 25 kg         40.00  80.00        59.31
+    Grocer    Rice      2  bag, 5 kg           10.50  21.00        15.57
+
+    COST
+    Supplier    Cost  Cost in USD
+    Dairy      36.00        26.69
+    Grocer    194.60       144.28
+    Total     230.60       170.97
+
+    LEFTOVERS after 2027-02-10 (stock + bought = used + spoiled + left)
+    Item  Unit  Stock  Bought    Used  Spoiled    Left  Left if on time
+    Milk  l     0.000  60.000  50.000    0.000  10.000           20.000
+    Rice  kg    0.000  60.000  58.000    0.000   2.000           13.600
+
+Each line of ORDER has its `Cost` times the rate, to the nearest cent. Half a cent goes up, so 10.50 at a rate of 0.75 is 7.88. Every currency has two decimals, and `Price` isn't converted. If there's nothing to order, the report is the same as without these options.
+
+COST has the sums of those lines, so that the bill adds up to the cent. A sum can therefore differ from its own `Cost` times the rate, by up to half a cent for each line in it: two lines of 7.88 make 15.76, though 21.00 times 0.75 is 15.75. [NOTES.md](NOTES.md) has this as an open question.
+
 ## TO CHECK
 Below its summary, the report points out what looks like a slip in the files, if anything does. It may be meant, as with a weekly barbecue, so it's never refused, and it changes neither the order nor the exit code.
 
@@ -93,6 +130,7 @@ These hold for any voyage, once it has been read from the files, and for any run
 - **The order is the cheapest.** It takes each item from at most two rows, and no other such order supplies the same meals for less. Nor does any beat it on a tie, for any item.
 - **No price changes a meal.** Two voyages that differ only in their prices get the same meals.
 - **The costs add up to the cent.** A line's cost is its packs times its price. COST has each supplier that's ordered from once, with the sum of its lines, and then the sum of all the lines. That is in whole cents: spelling them with two decimals is only tested.
+- **The converted costs add up too.** Each line of ORDER has its cost times the rate, to the nearest cent, with half a cent going up. COST has the sum of those for each supplier, and then for all the lines, which is within half a cent a line of the exact total. The rows' other cells are as without a rate. Reading the rate, handing it to the tables and spelling the cents are only tested.
 - **A pack is refused as too small** just if its item has several rows and the meals use more than 100,000 times its contents. Which row is named is only tested.
 - **The report's tables leave nothing out.** ORDER has a row for each catalog row that the plan buys, with its supplier and its number of packs. CANNOT BE SUPPLIED has one for each dish that anyone goes without, with its date, menu, item and servings. LEFTOVERS has one for each item that was aboard or bought, with its figures. This stops at the rows: laying them out as text is only tested.
 - **Every gap and odd name is found once, and nothing else is.** Those are a menu's cycle days that come up with nothing listed, in rising order, the items with no stock row and no catalog row, and the items with a stock row that no menu can use. This stops at the lists: matching the names beforehand, and putting the lists into TO CHECK, are only tested.
@@ -104,10 +142,11 @@ The claims on `walk` in [src/plan.stet](src/plan.stet) state most of this, in th
 ## What's only tested
 - Reading the options and the files: that every row is counted, matching names and suppliers, reading prices, converting units, dating purchases, scaling substitutes, and finding mistakes.
 - The report's text: the summary, TO CHECK's sentences and ranges and that it changes no other line, the SUBSTITUTIONS table, a shortage's amount and reason, how figures are spelled, the order of rows, and putting the rows and sections together.
+- That `--currency` and `--rate` change no meal and no pack, and nothing else in the report but their own column.
 - That a voyage of 1,000 days is accepted, and that a longer one gives exit code 2 and its message.
 - That the command exits with 3 only if its output can't be written.
 
-Besides the worked examples, one test runs the command on generated files, reads the packs from the printed order, and compares the whole report and the exit code with a slow model's. It does that with and without `--cheapest`, and the model tries every mix of two rows. Those voyages have three items and last up to a week. Another compares TO CHECK with a model that reads the files' own text, on longer cycles and more names. [test/large.sh](test/large.sh) runs a year with 3,000 items, 1,000 days with 9,000 slips, and the largest amounts. [test/cheapest.sh](test/cheapest.sh) runs a year with 3,000 items of five and of ten rows, each near the limit of 100,000 packs, which takes about a second.
+Besides the worked examples, one test runs the command on generated files, reads the packs from the printed order, and compares the whole report and the exit code with a slow model's. It does that with and without `--cheapest`, and with a rate, and the model tries every mix of two rows. Those voyages have three items and last up to a week. Another compares TO CHECK with a model that reads the files' own text, on longer cycles and more names. [test/large.sh](test/large.sh) runs a year with 3,000 items, 1,000 days with 9,000 slips, and the largest amounts. [test/cheapest.sh](test/cheapest.sh) runs a year with 3,000 items of five and of ten rows, each near the limit of 100,000 packs, which takes about a second. It converts the larger of those too, and costs that pass 2^127 cents at the highest rate.
 
 ## What's checked at run time
 Arithmetic is checked for overflow, and positions in lists for their range. A run that fails such a check stops without printing an order. That this never happens is only tested.

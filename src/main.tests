@@ -624,15 +624,16 @@ fn is_shown(block: Str) -> Bool {
   readme.contains("\n\n{indented.join("\n")}\n\n")
 }
 
-test "the example with several packs runs as README.md shows" with scenarios {
+test "the examples with several packs run as README.md shows" with scenarios {
+  options = each("--cheapest", "--cheapest --currency USD --rate 0.7414")
   with_tool(() => {
     for (name, contents) in cheapest_example {
       write_file("ship/{name}", contents)
       if name == "catalog.csv" { expect is_shown(contents.utf8_lossy()) }
     }
 
-    result = run_command("{ten_days} --cheapest")
-    expect is_shown("tmp/main {ten_days.replace("ship", "example-cheapest")} --cheapest")
+    result = run_command("{ten_days} {options}")
+    expect is_shown("tmp/main {ten_days.replace("ship", "example-cheapest")} {options}")
     expect result.exit_code == 0 and is_shown(result.stdout)
   })
 }
