@@ -120,28 +120,38 @@ Below its summary, the report points out what looks like a slip in the files, if
 The lines come in that order, and names are sorted as in LEFTOVERS. For the names, a row counts whatever its amount or date, and an ingredient counts even if its day doesn't come up. A catalog item that no menu uses gets no line. A menu with no ingredients at all is a mistake in the files, and not a gap.
 
 ## What's proved
-These hold for any voyage, once it has been read from the files, and for any run that ends.
-- **Everything on the menus is planned.** No day is skipped, and each has every ingredient at its place in its menu's cycle, as often as it's listed, for that day's crew. Each person gets a full portion of it or of a listed substitute, or is counted as missing.
-- **Nothing is eaten past its date.** From any day on, the meals never take more of an item than was aboard or ordered with that date or a later one.
-- **The soonest to expire is eaten first.** No lot is drawn on while a good lot of the same item expires sooner. So no other choice of lots for the same meals would leave more, on arrival or after the reserve.
-- **Substitutes come last, and in their order.** One is served only if less than a serving of the menu's own item, and of each earlier substitute, is in date by that day's end. Anyone goes without only if that's so of them all. Each day, every dish gets its own item before any gets a substitute.
-- **Every item balances.** Stock plus purchases equals use plus spoilage plus leftovers. Purchases are whole packs, use is exactly what went into the meals, and leftovers are what's in date on the last day. The figures still add up after rounding, and each is within 0.001 of the exact amount, as is "Left if on time".
-- **The order is the right size.** More packs of any rows would change no meal. Fewer of any row would, whatever is bought of other items, unless another of the item's rows makes up for it. That is with the meals planned a day at a time. It doesn't say that no cleverer plan could supply a day that's named (see [NOTES.md](NOTES.md)).
-- **The order is the cheapest.** It takes each item from at most two rows, and no other such order supplies the same meals for less. Nor does any beat it on a tie, for any item.
+These hold for any voyage, in any run that finishes. They begin once the options and the files have been read, and end with the tables' rows. Reading comes before that, and putting the rows into the printed report comes after, so both are only tested. A row that's misread can still give a wrong order, as [REVIEWS.md](REVIEWS.md) shows.
+
+The meals:
+- **Everything on the menus is planned.** Each day has every ingredient that its menus list for it, for that day's crew. Each person gets a full portion of it or of a listed substitute, or is counted as going without.
+- **Nothing is eaten past its date,** whether it was aboard or ordered.
+- **The soonest to expire is eaten first.** No other choice of lots for the same meals would leave more, on arrival or after the reserve.
+- **Substitutes come last, and in their order.** One is served only if the menu's own item and each earlier substitute have run out, which means that less than a serving is in date by that day's end. Anyone goes without only if they have all run out. Each day, every dish gets its own item before any gets a substitute.
+- **Every item balances.** Stock plus purchases equals use plus spoilage plus leftovers. Use is exactly what went into the meals, and leftovers are what's in date on the last day. The rounded figures add up too. Each of them, and "Left if on time", is within 0.001 of the exact amount.
+
+The order is judged against those meals, which are planned a day at a time. A cleverer plan might cost less, or supply a day that's named.
+- **The order is the right size, in whole packs.** More packs would change no meal. Taking any away would change one.
+- **It's the cheapest that takes each item from at most two rows** and supplies the same meals. Ties go to the fewest packs, and then to the item's earlier rows.
 - **No price changes a meal.** Two voyages that differ only in their prices get the same meals.
-- **The costs add up to the cent.** A line's cost is its packs times its price. COST has each supplier that's ordered from once, with the sum of its lines, and then the sum of all the lines. That is in whole cents: spelling them with two decimals is only tested.
-- **The converted costs add up too.** Each line of ORDER has its cost times the rate, to the nearest cent, with half a cent going up. COST has the sum of those for each supplier, and then for all the lines, which is within half a cent a line of the exact total. The rows' other cells are as without a rate. Reading the rate, handing it to the tables and spelling the cents are only tested.
-- **A pack is refused as too small** just if its item has several rows and the meals use more than 100,000 times its contents. Which row is named is only tested.
-- **The report's tables leave nothing out.** ORDER has a row for each catalog row that the plan buys, with its supplier and its number of packs. CANNOT BE SUPPLIED has one for each dish that anyone goes without, with its date, menu, item and servings. LEFTOVERS has one for each item that was aboard or bought, with its figures. This stops at the rows: laying them out as text is only tested.
-- **Every gap and odd name is found once, and nothing else is.** Those are a menu's cycle days that come up with nothing listed, in rising order, the items with no stock row and no catalog row, and the items with a stock row that no menu can use. This stops at the lists: matching the names beforehand, and putting the lists into TO CHECK, are only tested.
-- **A short day is never passed over.** Such days are counted exactly. Unless the command exits with 3 or is cut off, as by a closed pipe, it has printed the report on the order that it chose, and it exits with 1 if there's such a day and with 0 if there's none. If it takes its options but can't read a voyage from the files, or refuses a pack as too small, it exits with 2.
+- **A pack is refused as too small** exactly when its item has several rows and the meals use more than 100,000 times its contents. Which row is named is only tested.
+
+The report:
+- **The costs add up to the cent.** A line's cost is its packs times its price. COST has each supplier once, with the sum of its lines, and then the sum of all the lines.
+- **The converted costs add up too.** Each line of ORDER has its cost times the rate, to the nearest cent, with half a cent going up. COST has the sums of those, by supplier and in total. The total is off by at most half a cent for each line.
+- **Three tables leave nothing out.** ORDER has every catalog row that's bought, with its supplier and its number of packs. CANNOT BE SUPPLIED has every dish that anyone goes without, with its date, menu, item and servings. LEFTOVERS has every item that was aboard or bought, with its figures.
+- **Everything for TO CHECK is found once, and nothing else is.** That's the gaps in a cycle, the items in neither the stock nor the catalog, and the stock that no menu can use.
+
+The command:
+- **It prints a report or exits with 2,** once it has accepted its options. A voyage that has been read gets the report on its order, unless a pack is refused as too small.
+- **A short day is never passed over.** After a report, it exits with 1 if anyone goes without, and with 0 if nobody does. The exception, here and above, is output that can't be written, which gives 3, or 141 for a closed pipe.
 - **No voyage of more than 1,000 days is planned,** and no file is read for one.
 
 The claims on `walk` in [src/plan.stet](src/plan.stet) state most of this, in the terms of [src/supply.stet](src/supply.stet). The order's size and cost are `order_is_right_size`, `order_is_cheapest` and `prices_change_no_meal` in [src/order.stet](src/order.stet).
 
 ## What's only tested
-- Reading the options and the files: that every row is counted, matching names and suppliers, reading prices, converting units, dating purchases, scaling substitutes, and finding mistakes.
-- The report's text: the summary, TO CHECK's sentences and ranges and that it changes no other line, the SUBSTITUTIONS table, a shortage's amount and reason, how figures are spelled, the order of rows, and putting the rows and sections together.
+- Reading the options and the files: that every row is counted, matching names and suppliers, reading dates, prices and the rate, converting units, dating purchases and scaling substitutes.
+- That every mistake in the options or the files is found, and gives exit code 2.
+- The report's text: the summary, TO CHECK's sentences and ranges and that it changes no other line, the SUBSTITUTIONS table, a shortage's amount and reason, how figures and money are spelled, the order of rows, handing the order and the rate to the tables, and putting the rows and sections together.
 - That `--currency` and `--rate` change no meal and no pack, and nothing else in the report but their own column.
 - That a voyage of 1,000 days is accepted, and that a longer one gives exit code 2 and its message.
 - That the command exits with 3 only if its output can't be written.
