@@ -58,3 +58,55 @@ These are as README.md or NOTES.md says, so they aren't bugs, but each could hur
 6. **Two rows an item can cost well over three.** With 2 kg packs that keep for 3 days at 1.00, for 6 days at 5.00 and for good at 10.00, `--cheapest` costs 70.00. All three would cost 58.00, and the report doesn't say so.
 7. **A small pack in the catalog can stop the run, though nothing need be bought.** With rice in 0.1 g sachets and in sacks, and 50 kg aboard, `--cheapest` exits with 2.
 8. **A real note can be refused as ditto marks.** Under `date,crew,note`, a quoted note of the two lines `Joining:` and `Tan, Lim, Ong` exits with 2.
+
+## 2027-01-07, of ed917ca
+The code is the same as in the review above, so I looked where it didn't. I found one new, small bug, and more inputs for the ditto bug, which isn't fixed yet. The cases start from the files and options above.
+
+### What I tried
+- The example, with prices, saved in 1,500 ways: shuffled and extra columns, quoting, CRLF, padding, empty rows and notes of several lines. The report never changed. In 1,500 more with one cell blanked, the mistake always had the right file and line.
+- 12,000 runs with extreme or ill-fitting values in up to three cells. None panicked.
+- All 512 patterns of ditto marks in three columns of three rows. Control characters, names such as `none` and `=1+1`, and two items that replace each other.
+- Options before the folder or repeated, odd folder names, and a closed or full standard error.
+- A million empty rows, 16,384 columns, 3,000 menus and 30,000 suppliers. For 1,000 days, 3,000 dishes a day with substitutes (1 GB of memory), and 50 dishes a day from 10,000 lots. None took over 4 s.
+
+### The ditto bug has more shapes
+13 of the 512 patterns lose a row with no warning. Each has a row with three marks, but one mark in the other row is enough:
+
+    item,amount,store,shelf,checked,use_by
+    Rice,1 kg,Dry,A,Tan,none
+    Rice,20 kg,Dry,",Lim,2027-01-20
+    Beef,5 kg,",",",2027-06-01
+
+The rows needn't be next to each other, and a row between them is lost too:
+
+    item,amount,store,shelf,checked,use_by
+    Rice,1 kg,Dry,A,Tan,none
+    Rice,20 kg,",",",2027-01-20
+    Oil,5 l,Dry,B,Lim,none
+    Beef,5 kg,",",",2027-06-01
+
+**The right answer** is as above: exit code 2, or 4 bags of rice. **The program** exits with 0 for both, plans the meals from the expired rice, and prints `Nothing to order.`
+
+### Bug: a control character that can't be seen makes a second item
+Run this catalog.csv with `--cheapest`, where `<1D>` is the one byte 0x1D, as a barcode scanner may type it:
+
+    item,supplier,pack,contents,shelf_days,price
+    Rice,Grocer,bag,5 kg,3,10.50
+    Rice<1D>,Grocer,sack,25 kg,none,40
+
+**The right answer** is one sack for 40.00, with every day supplied. NOTES.md says that a cell is read as it looks, and that characters that can't be seen are dropped. That's the answer with a zero-width space in the byte's place.
+
+**The program** orders 2 bags, names seven days as `past its shelf life`, and exits with 1. Nothing in the report points to the sack's row. If the bag's `shelf_days` is `none` and the sack costs 20, it exits with 0, and orders 42.00 of bags where 20.00 would do.
+
+In stock.csv, `Rice<1D>,20 kg,none` isn't used and 4 bags are ordered, though TO CHECK does point that one out. The bytes 0x00, 0x01, 0x08, 0x1A, 0x1B and 0x7F split a name there too.
+
+### For the owner to decide
+These break no rule in README.md or NOTES.md, but each could hurt. I ran each one, and the numbers go on from the list above.
+
+9. **A forgotten closing quote can hide a row.** Under `menu,day,item,per_person,note`, the rows `Lunch,1,Rice,100 g,"washed, then steamed` and `Lunch,1,Beef,200 g,cut to 1"` are read as one. It exits with 0, and orders none of the 4 boxes of beef. The check for ditto marks lets it by, since with the note's comma the first line isn't a whole row.
+10. **Rows that are pasted twice count twice, and nothing says so.** With `Rice,10 kg,2027-06-01` twice in stock.csv, nothing is ordered. If there's only one such lot, the ship lacks half its rice. An ingredient's row that's there twice doubles its order.
+11. **With `--cheapest`, a slip in the name on an item's second row is never pointed out.** With `Rcie,Grocer,sack,25 kg,none,20` in the catalog, the order costs 42.00 and not 20.00. A ditto mark that a spreadsheet saves for the name does the same.
+12. **A ditto mark that a spreadsheet saves is taken for a supplier's name.** With `""""` as the supplier of the rice and the beef, under rows of two different suppliers, ORDER and COST have one supplier called `"`, who is owed for both.
+13. **A mistyped year in crew.csv loses people.** With `2026-02-03,40` for `2027-02-03,40`, it feeds 20 throughout, and exits with 0. Only the crew in the summary shows it.
+14. **Substitutes that are listed as a chain aren't followed.** Kale keeps for 3 days and is replaced by spinach, which keeps for 5 and is replaced by frozen spinach. Five days are named, and no frozen spinach is ordered.
+15. **A substitute is bought while a later one is aboard, even with `--cheapest`.** With beef and then rice listed for pork, and 20 kg of rice aboard that's good through the last day, it orders 160.00 of beef, and leaves all the rice.
