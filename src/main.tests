@@ -1076,3 +1076,59 @@ test "a reader that goes away ends the tool with 141" with scenarios {
     expect process.wait_for_exit(1m) == 141
   })
 }
+
+const rice_and_beef = Rows {
+  catalog_headings: "item,supplier,pack,contents,shelf_days,price",
+  catalog: "Rice,Grocer,bag,5 kg,none,10.50\nBeef,Cold,box,10 kg,none,80",
+}
+
+fn refusal(place: Str, message: Str) -> CommandResult {
+  CommandResult { exit_code: 2, stderr: "provisions: {place}: {message}\n" }
+}
+
+fn expect_open_quote(file: Str, line: Int, text: Str) {
+  with_rows(rice_and_beef, () => {
+    write_file("ship/{file}", text)
+    expect run_command(ten_days) == refusal(
+      "{file}, line {line}",
+      "a quote isn't closed on this line. Close or remove it, or put the cell on one line",
+    )
+  })
+}
+
+test "quote marks can't give expired food a later row's date" with scenarios {
+  lots = """
+    item,amount,store,shelf,checked,use_by
+    Rice,1 kg,Dry,A,Tan,none
+    Rice,20 kg,",",",2027-01-20
+    Oil,5 l,Dry,B,Lim,none
+    Beef,5 kg,",",",2027-06-01
+    """
+
+  expect_open_quote("stock.csv", 3, lots)
+}
+
+test "quote marks can't lose people from the crew list" with scenarios {
+  counts = """
+    date,crew,port,agent,note
+    2027-02-01,20,Singapore,Lim,full crew
+    2027-02-03,21,",","
+    2027-02-05,40,",","
+    """
+
+  expect_open_quote("crew.csv", 3, counts)
+}
+
+test "a note that lacks its closing quote can't hide a dish" with scenarios {
+  dishes = """
+    menu,day,item,per_person,note
+    Lunch,1,Rice,100 g,"washed, then steamed
+    Lunch,1,Beef,200 g,cut to 1"
+    """
+
+  expect_open_quote("ingredients.csv", 2, dishes)
+}
+
+test "a real note of several lines is refused too" with scenarios {
+  expect_open_quote("crew.csv", 2, "date,crew,note\n2027-02-01,20,\"Joining:\nTan\"\n")
+}
