@@ -1,4 +1,5 @@
 import ./amounts { one }
+import ./sheet { Sheet }
 import ./voyage { Portion }
 
 // The ship departs on 1970-01-11.
@@ -152,4 +153,64 @@ test "ditto marks can't hide a row" {
 
   expect complaint(Texts { ..texts_of(), ingredients })
     == "ingredients.csv, line 3: a \" mark joins this row to a later one. Remove it, or use one line"
+}
+
+// Each file's last column isn't read, and nor is its empty row.
+table noted(file: Sheet) -> Str {
+  :crew        => "date,crew,note\n,,\n1970-01-11,20,full"
+  :menus       => "menu,cycle_days,day_one,note\n,,,\nLunch,2,1970-01-01,hot"
+  :ingredients => "menu,day,item,per_person,note\n,,,,\nLunch,2,Kale,100 g,raw"
+  :stock       => "item,amount,use_by,note\n,,,\nKale,2 lb,1970-01-12,top"
+  :catalog     => "item,supplier,pack,contents,shelf_days,price,note\n,\nPeas,A,bag,1 kg,300,4,dry"
+  :substitutes => "item,amount,substitute,substitute_amount,note\n,\nKale,2 lb,Peas,1 lb,cold"
+}
+
+data Spot { file: Sheet, line: Int, column: Int }
+
+fn every_spot() -> List<Spot> {
+  var spots = List<Spot>()
+  for file in Sheet.all {
+    for at, row in noted(file).lines() {
+      for column in 0..=row.count(",") { spots.push(Spot { file, line: at + 1, column }) }
+    }
+  }
+
+  spots
+}
+
+fn Spot.cell(self) -> Text { noted(@file).lines()[@line - 1].split(',').list()[@column] }
+
+fn Spot.describe(self) -> Text { "{@file.file_name}, line {@line}" }
+
+fn Spot.file_with(self, file: Sheet, typed: Str) -> Text {
+  var grid = noted(file).lines().map(row => row.split(',').map(cell => Text(cell)))
+  if file == @file { grid[@line - 1][@column] = typed }
+  grid.map(row => row.join(",")).join("\n")
+}
+
+// Reads the six files, prices and all, with this typed in place of the spot's cell.
+fn Spot.read_with(self, typed: Str) -> Voyage {
+  texts = Texts {
+    crew: @file_with(:crew, typed),
+    menus: @file_with(:menus, typed),
+    ingredients: @file_with(:ingredients, typed),
+    stock: @file_with(:stock, typed),
+    catalog: @file_with(:catalog, typed),
+    substitutes: @file_with(:substitutes, typed),
+  }
+
+  read_voyage(texts, schedule, is_priced: true)
+}
+
+fn Spot.complaint_with(self, typed: Str) -> Text {
+  _ = @read_with(typed) catch mistake { return mistake.describe() }
+  "accepted"
+}
+
+test "a quoted cell has to close on its own line, in any file, row and column" {
+  spot = each(every_spot())
+  rest = each("", "\n\"", "\r\n\"", "\"\"\n\"", "\n\nand more\"", "\n\"and more")
+  expect spot.read_with("\"{spot.cell()}\"") == spot.read_with(spot.cell())
+  expect spot.complaint_with("\"{spot.cell()}{rest}")
+    .starts_with("{spot.describe()}: a quote isn't closed on this line.")
 }

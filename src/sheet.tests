@@ -85,14 +85,16 @@ table Note | typed: Str {
   plain    | "stew"
   ditto    | `"`
   opening  | `"top shelf`
+  unclosed | `"washed, then steamed`
   inches   | `6"`
   quoted   | `"rice, jasmine"`
+  doubled  | `"6"" deep"`
 }
 
-test "whatever is typed in the other columns, every row is read or the file is refused" (
-  extras: [Extra; 2],
+test "whatever is typed in the other columns, each line is one row, or a line at fault is named" (
+  extras: [Extra; 3],
   column_count: Few,
-  notes: [[Note; 2]; 4],
+  notes: [[Note; 3]; 4],
   has_cr: Bool,
 ) {
   columns = extras.first_items(column_count)
@@ -102,12 +104,34 @@ test "whatever is typed in the other columns, every row is read or the file is r
   }
 
   if has_cr { text = text.replace("\n", "\r\n") }
-  found = rows<Sample>(:crew, text) catch _ {
-    expect notes.any(row => row.any(note => note.typed.count(`"`) == 1))
+  found = rows<Sample>(:crew, text) catch mistake {
+    line = mistake.place.line else panic("a stray quote is on a line")
+    expect notes[line - 2].first_items(column_count).any(note => note.typed.count(`"`) == 1)
+
+    // The other rows have no part in it.
+    alone = "{headings_with(columns)}{text.lines()[line - 1]}"
+    expect complaint(alone) == "crew.csv, line 2: {mistake.message}"
     return
   }
 
-  expect found.map(((_, cells)) => Int(cells.crew)) == [0, 1, 2, 3]
+  expect found.map(((place, cells)) => (place.line, Int(cells.crew)))
+    == [(some(2), 0), (some(3), 1), (some(4), 2), (some(5), 3)]
+}
+
+test "with any pattern of bare ditto marks, a row that has one is named" {
+  patterns = [each(0..8), each(0..8), each(0..8)]
+  var text = "day_one,store,shelf,checked,crew\n"
+  for pattern in patterns {
+    notes = [1, 2, 4].map(bit => if pattern & bit == 0 { "A" } else { `"` })
+    text.add("2027-02-01,{notes.join(",")},21\n")
+  }
+
+  found = rows<Sample>(:crew, text) catch mistake {
+    expect mistake.place.line is some(line) and patterns[line - 2] != 0
+    return
+  }
+
+  expect patterns == [0, 0, 0] and found.size == 3
 }
 
 test "a note may run over several lines, as a spreadsheet saves it" (extra: Extra) {
