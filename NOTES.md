@@ -19,6 +19,7 @@
 13. Each row that's ordered is a lot with its own date, and rules 1 to 6 hold with several packs of an item too.
 14. With `--currency` and `--rate`, each line of ORDER has its cost times the rate, to the nearest cent, with half a cent going up. COST has the sums of those figures.
 15. Converting changes no meal, no pack, no amount in the catalog's currency and no exit code.
+16. Every line that has something in it is read as one row, or the run stops with exit code 2, a file and a line, and no order.
 
 ## Other rules
 - It's the ship that is late, which the reserve days cover. The order is aboard before the first meal of the day of departure.
@@ -41,11 +42,11 @@
 - An ingredient that is neither aboard nor in the catalog is replaced, or its days are named.
 - A day for which no menu lists anything is named at the top of the report, and doesn't change the exit code. A menu with no ingredients at all is refused.
 - A file may be a link only to somewhere inside the folder, so a catalog that ships share has to be copied in.
-- A cell is read as it looks. Characters that can't be seen are dropped, and any run of spaces, tabs or line breaks is one space, or none at either end.
+- A cell is read as it looks. Characters that can't be seen are dropped, and any run of spaces or tabs is one space, or none at either end.
 - Names of items and menus match whatever their case, and are printed as they were first spelled, starting with the catalog.
 - A pound is 453.59237 g, and an ounce is a weight. Leftovers are printed in kg, l, each or cans, and an item with no stock and no purchase is left out of them.
 - So that a row adds up, a figure may be rounded the other way by 0.001. A shortage is rounded up.
 - An amount has at most six decimals, and is at most a million kilos, litres, pieces or cans. A crew is at most 100,000. Portions and packs can't be 0.
 - Empty rows are skipped, even above the headings. Every other row needs a cell for each column. Only the columns that are read need headings of their own.
-- A quoted cell may run over several lines, but is refused if its first and last lines would each make a whole row. That's what ditto marks (") look like, and they would hide a row.
+- A line ends with LF or CR LF. A CR by itself is a space inside a quoted cell, and a mistake anywhere else.
 - The first mistake that's found in the files stops the run, with its file and line, and no order is printed.

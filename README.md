@@ -23,6 +23,9 @@ The folder holds six CSV files in UTF-8, as in [example/](example). Each needs i
 
 Amounts are written as `150 g`, `2.5 kg`, `8 oz`, `50 lb`, `250 ml`, `2 l`, `3 each`, `15 dozen`, `24 cans` or `24 x 400 g`. An item has to be given in one way throughout: by weight, by volume, by the piece or by the can. For food that doesn't expire, write `none` as its `use_by` or `shelf_days`.
 
+Stray marks are dealt with as follows. A mistake gives exit code 2, with its file and line, and no order.
+- **A row is one line.** A quoted cell that doesn't close on the line where it opens is a mistake, in any file and column, even in a heading, an ignored column or an otherwise empty row. Close or remove the quote, or put the cell on one line. That goes for a real note of several lines too.
+
 The plan goes a dish and a day at a time. So where dishes compete for a scarce substitute, listing another first may cure a named day. Say that kale may be replaced by spinach or else peas, bok choy only by spinach, and that the spinach aboard can't be bought again. The kale dish eats the spinach, no peas are ordered, and the bok choy dish is named. Listing the peas first cures that.
 
 [NOTES.md](NOTES.md) has the finer rules, and what was decided where the spec is silent.
@@ -120,7 +123,7 @@ Below its summary, the report points out what looks like a slip in the files, if
 The lines come in that order, and names are sorted as in LEFTOVERS. For the names, a row counts whatever its amount or date, and an ingredient counts even if its day doesn't come up. A catalog item that no menu uses gets no line. A menu with no ingredients at all is a mistake in the files, and not a gap.
 
 ## What's proved
-These hold for any voyage, in any run that finishes. They begin once the options and the files have been read, and end with the tables' rows. Reading comes before that, and putting the rows into the printed report comes after, so both are only tested. A row that's misread can still give a wrong order, as [REVIEWS.md](REVIEWS.md) shows.
+These hold for any voyage, in any run that finishes. They begin once the options and the files have been read, and end with the tables' rows. Reading comes before that, and putting the rows into the printed report comes after, so both are only tested.
 
 The meals:
 - **Everything on the menus is planned.** Each day has every ingredient that its menus list for it, for that day's crew. Each person gets a full portion of it or of a listed substitute, or is counted as going without.

@@ -78,7 +78,7 @@ table Gap     | typed: Str {
   space       | " "
   doubled     | "  "
   tab         | "\t"
-  line_break  | "\r\n"
+  lone_cr     | "\r"
   no_break    | "\u{a0}"
   narrow      | "\u{202f}"
   ideographic | "\u{3000}"
@@ -133,12 +133,8 @@ test "files that look alike make the same voyage" (ways: [[Typing; 7]; 6]) {
     substitutes: retyped(plain.substitutes, ways[5]),
   }
 
-  // A line break in a heading moves the catalog's row down.
-  var expected = read_voyage(plain, schedule)
-  expected.items[0].offers[0].line = 1 + retyped(plain.catalog.lines()[0], ways[4]).count("\n")
-
   found = read_voyage(typed, schedule)
-  expect found == expected
+  expect found == read_voyage(plain, schedule)
   expect found.items.map(item => item.name) == ["Snow peas", "Bok choy", "Snowpeas"]
 }
 
@@ -152,7 +148,7 @@ test "ditto marks can't hide a row" {
     """
 
   expect complaint(Texts { ..texts_of(), ingredients })
-    == "ingredients.csv, line 3: a \" mark joins this row to a later one. Remove it, or use one line"
+    .starts_with("ingredients.csv, line 3: a quote isn't closed on this line.")
 }
 
 // Each file's last column isn't read, and nor is its empty row.

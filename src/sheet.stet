@@ -69,29 +69,29 @@ data Row { place: Place, cells: List<Text> }
 
 // Returns the rows that have anything in them. The first has the headings.
 fn filled_rows(sheet: Sheet, text: Str) -> List<Row> {
-  var reader = csv.reader(text, ','), found = List<Row>()
-  loop {
-    has_row = reader.next() catch broken {
-      fail Place { sheet, line: broken.line }.mistake("{broken.kind.message()}")
-    }
-
-    if not has_row { return found }
-    place = Place { sheet, line: reader.line }
-    if joins_rows(reader.row) {
-      fail place.mistake("a \" mark joins this row to a later one. Remove it, or use one line")
-    }
-
-    cells = reader.row.map(cell => as_seen(cell))
+  var found = List<Row>()
+  for at, line in text.lines() {
+    place = Place { sheet, line: at + 1 }
+    cells = cells_on(place, line)
     if cells.any(cell => not cell.is_empty()) { found.push(Row { place, cells }) }
   }
+
+  found
 }
 
-// To CSV, all that's between two stray quotes, such as ditto marks, is one cell. Unlike a note of
-// several lines, that leaves a row whose first and last lines each have the commas of a whole row.
-fn joins_rows(cells: [Text]) -> Bool {
-  joined = cells.map(cell => if cell.has('\n') { cell[..] } else { "" }).join(",")
-  widths = joined.split('\n').map(line => line.count(",") + 1)
-  widths.size > 1 and widths.first() == cells.size and widths.last() == cells.size
+// A row is one line. Given more, the library would take all that's between two stray quotes for one
+// cell, and so hide rows.
+fn cells_on(place: Place, line: Str) -> List<Text> {
+  // Unlike `csv.reader`, this one doesn't take the line for the start of a file.
+  var reader = csv.reader_with_blank_lines(line, ',')
+  _ = reader.next() catch broken {
+    if broken.kind is not :unclosed_quote { fail place.mistake("{broken.kind.message()}") }
+    fail place.mistake(
+      "a quote isn't closed on this line. Close or remove it, or put the cell on one line"
+    )
+  }
+
+  reader.row.map(cell => as_seen(cell))
 }
 
 // Drops what can't be seen, and leaves one plain space between words. Otherwise two names that look

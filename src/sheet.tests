@@ -134,8 +134,20 @@ test "with any pattern of bare ditto marks, a row that has one is named" {
   expect patterns == [0, 0, 0] and found.size == 3
 }
 
-test "a note may run over several lines, as a spreadsheet saves it" (extra: Extra) {
+test "a note can't run over several lines, though a spreadsheet saves it so" (extra: Extra) {
   note = each("two\nlines", "one line\n", "Joining:\r\nTan, Lim, Raj, Wu", "a, b, c\nd, e, f")
   text = headings_with([extra]) + line_of(["2027-02-01", "21"], [extra], _ => `"` + note + `"`)
-  expect complaint(text) == "accepted"
+  expect complaint(text).starts_with("crew.csv, line 2: a quote isn't closed on this line.")
+}
+
+test "the other mistakes of CSV have their own words" {
+  (row, message) = each(
+    (`2027-02-01,21,12" tray`, "an unquoted cell contains a quote"),
+    ("\u{feff}\"2027-02-01\",21,", "an unquoted cell contains a quote"),
+    (`2027-02-01,21,"top" shelf`, "there's text after a cell's closing quote"),
+    ("2027-02-01,21,\r2027-02-02,22,", "a CR isn't followed by an LF"),
+    ("2027-02-01,21,\r", "a CR isn't followed by an LF"),
+  )
+
+  expect complaint("day_one,crew,note\n{row}") == "crew.csv, line 2: {message}"
 }
