@@ -1132,3 +1132,35 @@ test "a note that lacks its closing quote can't hide a dish" with scenarios {
 test "a real note of several lines is refused too" with scenarios {
   expect_open_quote("crew.csv", 2, "date,crew,note\n2027-02-01,20,\"Joining:\nTan\"\n")
 }
+
+test "a control character doesn't make a second item" with scenarios {
+  rows = Rows {
+    ..rice_and_beef,
+    stock: "\u{7f}Ri\u{9d}ce,1 kg,none",
+    catalog: "Rice,Grocer,bag,5 kg,3,10.50\nRice\u{1d},Grocer,sack,25 kg,none,40",
+  }
+
+  with_rows(rows, () => {
+    expect run_command("{ten_days} --cheapest") == CommandResult {
+      stdout: """
+        Departs 2027-02-01, due 2027-02-08, with 2 reserve days.
+        Meals for a crew of 20, over 10 days.
+        Every day's menus are supplied.
+
+        ORDER
+        Supplier  Item  Packs  Pack         Price   Cost
+        Grocer    Rice      1  sack, 25 kg  40.00  40.00
+
+        COST
+        Supplier   Cost
+        Grocer    40.00
+        Total     40.00
+
+        LEFTOVERS after 2027-02-10 (stock + bought = used + spoiled + left)
+        Item  Unit  Stock  Bought    Used  Spoiled   Left  Left if on time
+        Rice  kg    1.000  25.000  20.000    0.000  6.000           10.000
+
+        """,
+    }
+  })
+}
