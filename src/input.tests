@@ -90,6 +90,10 @@ table Unseen      | typed: Str {
   soft_hyphen     | "\u{ad}"
   direction_mark  | "\u{200e}"
   byte_order_mark | "\u{feff}"
+  null            | "\u{0}"
+  group_separator | "\u{1d}"
+  delete          | "\u{7f}"
+  last_control    | "\u{9f}"
 }
 
 // One way to type a cell, of the many that look alike in a spreadsheet.
@@ -209,4 +213,23 @@ test "a quoted cell has to close on its own line, in any file, row and column" {
   expect spot.read_with("\"{spot.cell()}\"") == spot.read_with(spot.cell())
   expect spot.complaint_with("\"{spot.cell()}{rest}")
     .starts_with("{spot.describe()}: a quote isn't closed on this line.")
+}
+
+fn char_at(code: Int) -> Char { Char.of(u32(code)) else panic("no surrogate is asked for") }
+
+test "a control character is dropped from any cell, unless it's a space" {
+  code = each(0..0xa0)
+  if code is 0x0a | 0x20..=0x7e { return }
+  for spot in every_spot() {
+    cell = spot.cell()
+    seen_as = if code is 0x09..=0x0d | 0x85 { " " } else { "" }
+    for at in [0, cell.size / 2, cell.size] {
+      typed = "\"{cell[..at]}{char_at(code)}{cell[at..]}\""
+      seen = "{cell[..at]}{seen_as}{cell[at..]}"
+      expect spot.complaint_with(typed) == spot.complaint_with(seen)
+      if spot.complaint_with(seen) == "accepted" {
+        expect spot.read_with(typed) == spot.read_with(seen)
+      }
+    }
+  }
 }

@@ -151,3 +151,8 @@ test "the other mistakes of CSV have their own words" {
 
   expect complaint("day_one,crew,note\n{row}") == "crew.csv, line 2: {message}"
 }
+
+test "a character that can be seen is kept, even if its code is next to a control's" {
+  char = each("!", "~", "¡", "é", "米")
+  expect cells_under(:crew, "note\na{char}b", "note") == ["a{char}b"]
+}
