@@ -20,6 +20,7 @@
 14. With `--currency` and `--rate`, each line of ORDER has its cost times the rate, to the nearest cent, with half a cent going up. COST has the sums of those figures.
 15. Converting changes no meal, no pack, no amount in the catalog's currency and no exit code.
 16. Every line that has something in it is read as one row, or the run stops with exit code 2, a file and a line, and no order.
+17. A character that's dropped from a cell changes nothing in the report.
 
 ## Other rules
 - It's the ship that is late, which the reserve days cover. The order is aboard before the first meal of the day of departure.
@@ -42,7 +43,7 @@
 - An ingredient that is neither aboard nor in the catalog is replaced, or its days are named.
 - A day for which no menu lists anything is named at the top of the report, and doesn't change the exit code. A menu with no ingredients at all is refused.
 - A file may be a link only to somewhere inside the folder, so a catalog that ships share has to be copied in.
-- A cell is read as it looks. Characters that can't be seen are dropped, and any run of spaces or tabs is one space, or none at either end.
+- A cell's quotes come right next to its commas. Anything outside them is a mistake, even a space or a character that can't be seen.
 - Names of items and menus match whatever their case, and are printed as they were first spelled, starting with the catalog.
 - A pound is 453.59237 g, and an ounce is a weight. Leftovers are printed in kg, l, each or cans, and an item with no stock and no purchase is left out of them.
 - So that a row adds up, a figure may be rounded the other way by 0.001. A shortage is rounded up.

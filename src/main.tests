@@ -421,10 +421,10 @@ test "each odd name has one line, spelled and sorted as in the leftovers" with s
   })
 }
 
-test "a name's control characters are replaced in TO CHECK, as in the leftovers" with scenarios {
+test "a name's control characters are dropped in TO CHECK, as in the leftovers" with scenarios {
   with_rows(Rows { stock: "Oat\u{1b}[2Js,1 kg,none" }, () => {
     report = run_command(week).stdout
-    expect report.contains("\nOat\u{fffd}[2Js is in stock.csv") and not report.contains("\u{1b}")
+    expect report.contains("\nOat[2Js is in stock.csv") and not report.contains("\u{1b}")
   })
 }
 

@@ -99,10 +99,16 @@ fn cells_on(place: Place, line: Str) -> List<Text> {
 fn as_seen(cell: Str) -> Text {
   var visible = ""
   for char in cell.chars {
-    if not unicode.is_default_ignorable(char) { visible.push_char(char) }
+    if not is_unseen(char) { visible.push_char(char) }
   }
 
   unicode.words(visible).join(" ")
+}
+
+// A tab is a control character too, but it shows as a space.
+fn is_unseen(char: Char) -> Bool {
+  is_control = char is '\u{0}'..='\u{1f}' | '\u{7f}'..='\u{9f}'
+  (is_control and not char.is_space()) or unicode.is_default_ignorable(char)
 }
 
 // The library only makes a record from a row that it has read, so this writes one for it.
