@@ -1164,3 +1164,60 @@ test "a control character doesn't make a second item" with scenarios {
     }
   })
 }
+
+fn expect_ditto(rows: Str, line: Int, column: Str) {
+  with_rows(Rows { ..rice_and_beef, catalog: rows }, () => {
+    expect run_command("{ten_days} --cheapest") == refusal(
+      "catalog.csv, line {line}",
+      "{column}: can't be a ditto mark, so write the cell out",
+    )
+  })
+}
+
+test "a ditto mark isn't taken for a supplier" with scenarios {
+  rows = [
+    "Oil,Grocer,can,5 l,none,10",
+    `Rice,"""",bag,5 kg,none,10.50`,
+    "Pork,Cold,box,10 kg,none,50",
+    `Beef,"""",box,10 kg,none,80`,
+  ]
+
+  expect_ditto(rows.join("\n"), 3, "supplier")
+}
+
+test "a ditto mark isn't taken for an item" with scenarios {
+  expect_ditto("Rice,Grocer,bag,5 kg,none,10.50\n”,Grocer,sack,25 kg,none,20", 3, "item")
+}
+
+test "a ditto mark is ignored in a column that isn't read, and an inch mark is kept"
+    with scenarios {
+  lots = [
+    "item,amount,use_by,note",
+    `Rice,3 kg,none,"dry store, top shelf"`,
+    `Rice,3 kg,none,""""`,
+    "Rice,20 kg,2027-01-20,”",
+  ]
+
+  with_rows(
+    Rows { ..rice_and_beef, catalog: `Rice,"Tan, Lim & Co","12"" tray",5 kg,none,""""` },
+    () => {
+      write_file("ship/stock.csv", lots.join("\n"))
+      expect run_command(ten_days) == CommandResult {
+        stdout: """
+          Departs 2027-02-01, due 2027-02-08, with 2 reserve days.
+          Meals for a crew of 20, over 10 days.
+          Every day's menus are supplied.
+
+          ORDER
+          Supplier       Item  Packs  Pack
+          Tan, Lim & Co  Rice      3  12" tray, 5 kg
+
+          LEFTOVERS after 2027-02-10 (stock + bought = used + spoiled + left)
+          Item  Unit   Stock  Bought    Used  Spoiled   Left  Left if on time
+          Rice  kg    26.000  15.000  20.000   20.000  1.000            5.000
+
+          """,
+      }
+    },
+  )
+}
