@@ -233,3 +233,41 @@ test "a control character is dropped from any cell, unless it's a space" {
     }
   }
 }
+
+table Mark | typed: Str {
+  straight | `""`
+  opening  | "“"
+  closing  | "”"
+  ditto    | "\u{3003}"
+}
+
+// A mark, and whatever comes after it that doesn't show.
+data Stroke { mark: Mark, gap: Gap?, unseen: Unseen }
+
+fn Stroke.typed(self) -> Text { "{@mark.typed}{@gap?.typed else ""}{@unseen.typed}" }
+
+test "a cell of ditto marks is a mistake in any column that's read, and ignored in any other" (
+  before: Gap?,
+  first: Stroke,
+  more: [Stroke?; 2],
+) {
+  rest = more.filter_map(stroke => stroke?.typed()).join("")
+  typed = "\"{before?.typed else ""}{first.typed()}{rest}\""
+  for spot in every_spot().filter(spot => spot.line == 3) {
+    heading = Spot { ..spot, line: 1 }
+    if heading.cell() == "note" {
+      expect spot.read_with(typed) == spot.read_with("")
+      expect heading.read_with(typed) == spot.read_with("")
+    } else {
+      expect spot.complaint_with(typed)
+        == "{spot.describe()}: {heading.cell()}: can't be a ditto mark, so write the cell out"
+    }
+  }
+}
+
+test "a name may have such marks, if it has anything else" {
+  name = each(`12" tray`, "“Tan”", "\u{3003} 2", "'", "”.")
+  supplier = Spot { file: :catalog, line: 3, column: 1 }
+  found = supplier.read_with("\"{name.replace(`"`, `""`)}\"")
+  expect found.items[0].offers[0].supplier == name
+}
