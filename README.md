@@ -26,6 +26,7 @@ Amounts are written as `150 g`, `2.5 kg`, `8 oz`, `50 lb`, `250 ml`, `2 l`, `3 e
 Stray marks are dealt with as follows. A mistake gives exit code 2, with its file and line, and no order.
 - **A row is one line.** A quoted cell that doesn't close on the line where it opens is a mistake, in any file and column, even in a heading, an ignored column or an otherwise empty row. Close or remove the quote, or put the cell on one line. That goes for a real note of several lines too.
 - **Characters that can't be seen are dropped** from every cell. That includes zero-width spaces, and the control characters U+0000 to U+001F and U+007F to U+009F. Those that count as a space, such as a tab, still do. Any run of spaces is one space, or none at either end of the cell.
+- **A ditto mark is a mistake in any column that's read,** so write the cell out. That's a cell with nothing but `"`, `“`, `”` or `〃`, once spaces and unseen characters are set aside. In an ignored column it's ignored, though a bare `"` opens a quoted cell there too. A name such as `12" tray` is fine, which a spreadsheet saves as `"12"" tray"`.
 
 The plan goes a dish and a day at a time. So where dishes compete for a scarce substitute, listing another first may cure a named day. Say that kale may be replaced by spinach or else peas, bok choy only by spinach, and that the spinach aboard can't be bought again. The kale dish eats the spinach, no peas are ordered, and the bok choy dish is named. Listing the peas first cures that.
 

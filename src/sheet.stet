@@ -45,7 +45,8 @@ pub fn rows<T: csv.Csv + Owned>(sheet: Sheet, text: Str) -> List<(Place, T)> {
       fail row.place.mistake("a row has a different number of cells than the header")
     }
 
-    (row.place, decode<T>(row.place, columns, positions.map(at => row.cells[at])))
+    cells = positions.map(at => row.read_cell(at, headings[at]))
+    (row.place, decode<T>(row.place, columns, cells))
   })
 }
 
@@ -58,7 +59,7 @@ pub fn cells_under(sheet: Sheet, text: Str, name: Str) -> List<Text> {
     fail all[0].place.mistake("two columns have the same name")
   }
 
-  all[1..].map(row => row.cells[position])
+  all[1..].map(row => row.read_cell(position, name))
 }
 
 fn headings_of(all: [Row]) -> List<Text> {
@@ -66,6 +67,21 @@ fn headings_of(all: [Row]) -> List<Text> {
 }
 
 data Row { place: Place, cells: List<Text> }
+
+// Returns the cell of a column that's read. In any other column, a ditto mark does no harm.
+fn Row.read_cell(self, position: Size, heading: Str) -> Text {
+  cell = @cells[position]
+  if is_ditto(cell) {
+    fail @place.mistake("{heading}: can't be a ditto mark, so write the cell out")
+  }
+
+  cell
+}
+
+// Takes a cell as it's seen. U+3003 is the ditto mark of Chinese and Japanese.
+fn is_ditto(cell: Str) -> Bool {
+  not cell.is_empty() and cell.chars.all(char => char is '"' | '“' | '”' | '\u{3003}' | ' ')
+}
 
 // Returns the rows that have anything in them. The first has the headings.
 fn filled_rows(sheet: Sheet, text: Str) -> List<Row> {
