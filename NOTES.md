@@ -1,8 +1,5 @@
 # Notes
 
-## Open questions about the spec
-**Should `Cost in USD` add up?** The currency ticket rounds each line of COST by itself, `Total` included, which can break rule 12. Two lines of 10.50 at a rate of 0.75 are 7.88 each, but their total of 21.00 would be 15.75. The ticket doesn't lift that rule, so it's kept, and the total is 15.76 (rule 14). Wherever the ticket's figures do add up, they are the ones printed. If rule 12 is only meant for the catalog's currency, COST should convert its own `Cost` instead.
-
 ## Rules that must always hold
 1. No meal is planned from food that is past its date.
 2. Of each item, what expires soonest is used first, whether it was aboard or ordered.

@@ -113,7 +113,7 @@ That prints:
 
 Each line of ORDER has its `Cost` times the rate, to the nearest cent. Half a cent goes up, so 10.50 at a rate of 0.75 is 7.88. Every currency has two decimals, and `Price` isn't converted. If there's nothing to order, the report is the same as without these options.
 
-COST has the sums of those lines, so that the bill adds up to the cent. A sum can therefore differ from its own `Cost` times the rate, by up to half a cent for each line in it: two lines of 7.88 make 15.76, though 21.00 times 0.75 is 15.75. [NOTES.md](NOTES.md) has this as an open question.
+COST has the sums of those lines, so that the bill adds up to the cent. A sum can therefore differ from its own `Cost` times the rate, by up to half a cent for each line in it: two lines of 7.88 make 15.76, though 21.00 times 0.75 is 15.75.
 
 ## TO CHECK
 Below its summary, the report points out what looks like a slip in the files, if anything does. It may be meant, as with a weekly barbecue, so it's never refused, and it changes neither the order nor the exit code.
