@@ -47,4 +47,4 @@
 - An amount has at most six decimals, and is at most a million kilos, litres, pieces or cans. A crew is at most 100,000. Portions and packs can't be 0.
 - Empty rows are skipped, even above the headings. Every other row needs a cell for each column. Only the columns that are read need headings of their own.
 - A line ends with LF or CR LF. A CR by itself is a space inside a quoted cell, and a mistake anywhere else.
-- The first mistake that's found in the files stops the run, with its file and line, and no order is printed.
+- The first mistake that's found in the files stops the run, with its file and line, and no order is printed. One in a file as a whole, such as missing headings or text that isn't UTF-8, has no line number.

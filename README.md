@@ -28,6 +28,10 @@ Stray marks are dealt with as follows. A mistake gives exit code 2, with its fil
 - **Characters that can't be seen are dropped** from every cell. That includes zero-width spaces, and the control characters U+0000 to U+001F and U+007F to U+009F. Those that count as a space, such as a tab, still do. Any run of spaces is one space, or none at either end of the cell.
 - **A ditto mark is a mistake in any column that's read,** so write the cell out. That's a cell with nothing but `"`, `“`, `”` or `〃`, once spaces and unseen characters are set aside. In an ignored column it's ignored, though a bare `"` opens a quoted cell there too. A name such as `12" tray` is fine, which a spreadsheet saves as `"12"" tray"`.
 
+Look out for two slips that the program can't tell from what's meant, and so doesn't point out:
+- A stock or ingredient row that's there twice counts twice.
+- A crew count with a mistyped year may be passed over. Check the crew in the report's summary.
+
 The plan goes a dish and a day at a time. So where dishes compete for a scarce substitute, listing another first may cure a named day. Say that kale may be replaced by spinach or else peas, bok choy only by spinach, and that the spinach aboard can't be bought again. The kale dish eats the spinach, no peas are ordered, and the bok choy dish is named. Listing the peas first cures that.
 
 [NOTES.md](NOTES.md) has the finer rules, and what was decided where the spec is silent.
@@ -154,7 +158,7 @@ The command:
 The claims on `walk` in [src/plan.stet](src/plan.stet) state most of this, in the terms of [src/supply.stet](src/supply.stet). The order's size and cost are `order_is_right_size`, `order_is_cheapest` and `prices_change_no_meal` in [src/order.stet](src/order.stet).
 
 ## What's only tested
-- Reading the options and the files: that every row is counted, matching names and suppliers, reading dates, prices and the rate, converting units, dating purchases and scaling substitutes.
+- Reading the options and the files: that every line is one row, dropping unseen characters, refusing ditto marks, matching names and suppliers, reading dates, prices and the rate, converting units, dating purchases and scaling substitutes.
 - That every mistake in the options or the files is found, and gives exit code 2.
 - The report's text: the summary, TO CHECK's sentences and ranges and that it changes no other line, the SUBSTITUTIONS table, a shortage's amount and reason, how figures and money are spelled, the order of rows, handing the order and the rate to the tables, and putting the rows and sections together.
 - That `--currency` and `--rate` change no meal and no pack, and nothing else in the report but their own column.
