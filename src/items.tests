@@ -148,3 +148,32 @@ test "an item may have ten rows, and no more" {
   expect priced_complaint(ten + "Rice,B,bag,1 kg,9,1")
     == "catalog.csv, line 22: Rice has more than 10 rows"
 }
+
+// Each row's price is its line's number, and the empty rows put the lines out of step with the
+// rows.
+test "in a long catalog, each row has its own price" {
+  var text = "price,item,supplier,pack,contents,shelf_days\n"
+  for line in 2..=500 {
+    text.add(if line % 7 == 0 { ",,\n" } else { "{line},Item {line % 99},A,bag,{line} g,9\n" })
+  }
+
+  offers = offers_in(text)
+  expect offers.size == 428
+  for offer in offers {
+    expect (offer.pack, offer.price) == ("bag, {offer.line} g", offer.line * 100)
+  }
+}
+
+test "a catalog's headings and blank names are checked before its prices" {
+  expect priced_complaint("Rice,A,sack,5 kg,9,”\nOats,,bag,1 kg,9,1")
+    == "catalog.csv, line 3: supplier: can't be blank"
+  expect priced_complaint("Rice,,sack,5 kg,9", "item,supplier,pack,contents,shelf_days")
+    == "catalog.csv, line 2: supplier: can't be blank"
+  expect priced_complaint("Rice,A,sack", "item,supplier,pack")
+    == "catalog.csv: the first line needs the headings item,supplier,pack,contents,shelf_days"
+}
+
+test "a ditto mark for a price is found before an earlier row's wrong amount" {
+  expect priced_complaint("Rice,A,sack,0 kg,9,1\nOats,A,bag,1 kg,9,”")
+    == "catalog.csv, line 3: price: can't be a ditto mark, so write the cell out"
+}
