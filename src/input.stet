@@ -28,7 +28,12 @@ pub fn read_voyage(texts: Texts, schedule: Schedule, is_priced: Bool = false) ->
   crew = read_crew(texts.crew, departure)
 
   var known = Items()
-  known.read_catalog(texts.catalog, departure, is_priced)
+  if is_priced {
+    known.read_priced_catalog(texts.catalog, departure)
+  } else {
+    known.read_catalog(texts.catalog, departure)
+  }
+
   known.read_stock(texts.stock)
   known.read_substitutes(texts.substitutes)
 

@@ -34,38 +34,33 @@ pub type Items {
 
 pub fn Items.new() -> Items { Items {} }
 
-// The order is loaded on the day of departure, which is the first of its shelf life.
-pub fn Items.read_catalog(edit self, text: Str, departure: time.Date, is_priced: Bool) {
-  rows = sheet.rows<CatalogRow>(:catalog, text)
-  prices: List<Text> = if is_priced { sheet.cells_under(:catalog, text, "price") } else { [] }
-  var suppliers = Map<Text, Text>()
-  for at, (place, row) in rows {
+// Without prices there's nothing to choose by, so each item has one row.
+pub fn Items.read_catalog(edit self, text: Str, departure: time.Date) {
+  for (place, row) in sheet.rows<CatalogRow>(:catalog, text) {
     pack = @read_portion(place, row.item, "contents", row.contents)
     edit offers = @list[pack.item].offers
-    if not is_priced and not offers.is_empty() {
+    if not offers.is_empty() {
       fail place.mistake(
         "{row.item} is listed twice, so keep only the pack to order, or use --cheapest"
       )
     }
 
-    use_by = shelf_life_end(row.shelf_days, departure)
-      else fail place.mistake("shelf_days: must be a number of days from 1, or the word none")
+    offers.push(read_offer(place, row, pack.amount, departure))
+  }
+}
 
-    var offer = Offer {
-      supplier: row.supplier,
-      pack: "{row.pack}, {row.contents}",
-      size: pack.amount,
-      use_by,
-      line: place.line else panic("a row is on a line"),
-    }
+// An item may have several rows. Each supplier keeps its first spelling, so that it has one bill.
+pub fn Items.read_priced_catalog(edit self, text: Str, departure: time.Date) {
+  var suppliers = Map<Text, Text>()
+  for (place, row, price) in sheet.rows_with<CatalogRow>(:catalog, text, "price") {
+    pack = @read_portion(place, row.item, "contents", row.contents)
+    var offer = read_offer(place, row, pack.amount, departure)
+    offer.supplier = suppliers.get_or_insert(unicode.name_key(row.supplier), row.supplier)
+    offer.price = money.parse_price(price) else fail place.mistake(
+      "price: must be a number from 0.01 to 1000000, with at most two decimals"
+    )
 
-    if is_priced {
-      offer.supplier = suppliers.get_or_insert(unicode.name_key(row.supplier), row.supplier)
-      offer.price = money.parse_price(prices[at]) else fail place.mistake(
-        "price: must be a number from 0.01 to 1000000, with at most two decimals"
-      )
-    }
-
+    edit offers = @list[pack.item].offers
     if offers.any(other => is_same_pack(offer, other)) {
       fail place.mistake("{row.item} is listed twice with this supplier, pack and contents")
     }
@@ -75,6 +70,20 @@ pub fn Items.read_catalog(edit self, text: Str, departure: time.Date, is_priced:
     }
 
     offers.push(offer)
+  }
+}
+
+// The order is loaded on the day of departure, which is the first of its shelf life.
+fn read_offer(place: Place, row: CatalogRow, size: PositiveAmount, departure: time.Date) -> Offer {
+  use_by = shelf_life_end(row.shelf_days, departure)
+    else fail place.mistake("shelf_days: must be a number of days from 1, or the word none")
+
+  Offer {
+    supplier: row.supplier,
+    pack: "{row.pack}, {row.contents}",
+    size,
+    use_by,
+    line: place.line else panic("a row is on a line"),
   }
 }
 

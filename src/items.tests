@@ -6,7 +6,6 @@ fn items_from(catalog: Str = "", stock: Str = "", substitutes: Str = "") -> Item
   items.read_catalog(
     "item,supplier,pack,contents,shelf_days\n{catalog}",
     time.Date.from_day_number(10),
-    is_priced: false,
   )
   items.read_stock("item,amount,use_by\n{stock}")
   items.read_substitutes("item,amount,substitute,substitute_amount\n{substitutes}")
@@ -74,7 +73,13 @@ const priced_headings = "item,supplier,pack,contents,shelf_days,price"
 
 fn offers_in(text: Str, is_priced: Bool = true) -> List<Offer> {
   var items = Items()
-  items.read_catalog(text, time.Date.from_day_number(10), is_priced)
+  departure = time.Date.from_day_number(10)
+  if is_priced {
+    items.read_priced_catalog(text, departure)
+  } else {
+    items.read_catalog(text, departure)
+  }
+
   items.list.flat_map(item => item.offers)
 }
 

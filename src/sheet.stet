@@ -26,44 +26,61 @@ pub fn Mistake.describe(self) -> Text { "{@place.describe()}: {@message}" }
 
 // Headings may be in any order and any case. Other columns and empty rows are skipped.
 pub fn rows<T: csv.Csv + Owned>(sheet: Sheet, text: Str) -> List<(Place, T)> {
-  all = filled_rows(sheet, text)
-  columns = csv.column_names<T>()
-  headings = headings_of(all)
+  grid = read_grid(sheet, text, csv.column_names<T>())
+  grid.rows.map(row => (row.place, grid.record<T>(row)))
+}
+
+// Like `rows`, but each row also comes with its cell under one more heading. A mistake in the
+// record's own columns, on any line, is found before one in that column.
+pub fn rows_with<T: csv.Csv + Owned>(
+  sheet: Sheet,
+  text: Str,
+  extra: Str,
+) -> List<(Place, T, Text)> {
+  grid = read_grid(sheet, text, csv.column_names<T>())
+  records: List<(read Row, T)> = grid.rows.map(row => (row, grid.record<T>(row)))
+  position = column_of(grid.header, extra)
+  var found = List<(Place, T, Text)>()
+  for (row, record) in take records {
+    found.push((row.place, record, row.read_cell(position, extra)))
+  }
+
+  found
+}
+
+// A file's rows below its `header`. A record's `fields` are in the columns at `positions`.
+data Grid { header: Row, rows: List<Row>, fields: List<Text>, positions: List<Size> }
+
+fn read_grid(sheet: Sheet, text: Str, take fields: List<Text>) -> Grid {
+  var filled = filled_rows(sheet, text)
+  headings = filled.first()?.cells.map(cell => cell.lower_ascii().replace(" ", "_")) else []
 
   // Without this, a file of one row and no headings would pass for an empty one.
-  if not columns.all(column => headings.has(column)) {
-    fail Place { sheet }.mistake("the first line needs the headings {columns.join(",")}")
+  if not fields.all(field => headings.has(field)) {
+    fail Place { sheet }.mistake("the first line needs the headings {fields.join(",")}")
   }
 
-  if columns.any(column => headings.count(heading => heading == column) > 1) {
-    fail all[0].place.mistake("two columns have the same name")
-  }
-
-  positions = columns.map(column => headings.find(column) else panic("each column has a heading"))
-  all[1..].map(row => {
-    if row.cells.size != headings.size {
-      fail row.place.mistake("a row has a different number of cells than the header")
-    }
-
-    cells = positions.map(at => row.read_cell(at, headings[at]))
-    (row.place, decode<T>(row.place, columns, cells))
-  })
+  header = Row { place: filled.remove(0).place, cells: headings }
+  positions = fields.map(field => column_of(header, field))
+  Grid { header, rows: filled, fields, positions }
 }
 
-// Returns each row's cell under one more heading, in a file that `rows` has accepted.
-pub fn cells_under(sheet: Sheet, text: Str, name: Str) -> List<Text> {
-  all = filled_rows(sheet, text)
-  headings = headings_of(all)
-  position = headings.find(name) else fail all[0].place.mistake("there's no {name} column")
-  if headings[position + 1..].has(name) {
-    fail all[0].place.mistake("two columns have the same name")
+fn column_of(header: Row, heading: Str) -> Size {
+  position =
+    header.cells.find(heading) else fail header.place.mistake("there's no {heading} column")
+  if header.cells[position + 1..].has(heading) {
+    fail header.place.mistake("two columns have the same name")
   }
 
-  all[1..].map(row => row.read_cell(position, name))
+  position
 }
 
-fn headings_of(all: [Row]) -> List<Text> {
-  all.first()?.cells.map(cell => cell.lower_ascii().replace(" ", "_")) else []
+fn Grid.record<T: csv.Csv + Owned>(self, row: Row) -> T {
+  if row.cells.size != @header.cells.size {
+    fail row.place.mistake("a row has a different number of cells than the header")
+  }
+
+  decode<T>(row.place, @fields, @positions.map(at => row.read_cell(at, @header.cells[at])))
 }
 
 data Row { place: Place, cells: List<Text> }

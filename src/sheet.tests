@@ -154,5 +154,6 @@ test "the other mistakes of CSV have their own words" {
 
 test "a character that can be seen is kept, even if its code is next to a control's" {
   char = each("!", "~", "¡", "é", "米")
-  expect cells_under(:crew, "note\na{char}b", "note") == ["a{char}b"]
+  found = rows_with<Sample>(:crew, "day_one,crew,note\n2027-02-01,21,a{char}b", "note")
+  expect found.map(((_, _, note)) => note) == ["a{char}b"]
 }
