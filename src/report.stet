@@ -6,6 +6,7 @@ import ./bill { Line, exact_cost, owed_to }
 import ./currency { Currency, Rate }
 import ./figures
 import ./galley { Meal, unfed }
+import ./layout { Column, left, right, section }
 import ./locker { Day }
 import ./mix { Mix }
 import ./money { Cents }
@@ -95,16 +96,17 @@ fn sorted_names(items: [Item], positions: [Size]) -> List<Text> {
 }
 
 fn shortages(voyage: Voyage, walked: Plan) -> Text {
-  headings: List<Text> = [
-    "Date",
-    "Menu",
-    "Item",
-    "Servings",
-    "Short by",
-    "Unit",
-    "Why it isn't ordered",
+  columns = [
+    left("Date"),
+    left("Menu"),
+    left("Item"),
+    right("Servings"),
+    right("Short by"),
+    left("Unit"),
+    left("Why it isn't ordered"),
   ]
-  section("CANNOT BE SUPPLIED", headings, shortage_rows(voyage, walked), numbers: [3, 4])
+
+  section("CANNOT BE SUPPLIED", columns, shortage_rows(voyage, walked))
 }
 
 fn shortage_rows(voyage: Voyage, walked: Plan) -> List<List<Text>> {
@@ -158,13 +160,14 @@ fn shortage(voyage: Voyage, meal: Meal) -> List<Text> {
 fn order(voyage: Voyage, packs: [Mix], billed_in: Currency?) -> Text {
   rows = order_rows(voyage.items, packs, voyage.is_priced, billed_in?.rate)
   if rows.is_empty() { return "ORDER\nNothing to order.\n" }
-  var headings: List<Text> = ["Supplier", "Item", "Packs", "Pack"]
-  if voyage.is_priced { headings.extend(["Price"] + cost_headings(billed_in)) }
-  section("ORDER", headings, rows, numbers: [2, 4, 5, 6])
+  var columns: List<Column> = [left("Supplier"), left("Item"), right("Packs"), left("Pack")]
+  if voyage.is_priced { columns.extend([right("Price")] + cost_columns(billed_in)) }
+  section("ORDER", columns, rows)
 }
 
-fn cost_headings(billed_in: Currency?) -> List<Text> {
-  if billed_in is some(owners) { ["Cost", "Cost in {owners.code.upper_ascii()}"] } else { ["Cost"] }
+fn cost_columns(billed_in: Currency?) -> List<Column> {
+  owners = billed_in else return [right("Cost")]
+  [right("Cost"), right("Cost in {owners.code.upper_ascii()}")]
 }
 
 fn order_rows(items: [Item], packs: [Mix], is_priced: Bool, rate: Rate?) -> List<List<Text>> {
@@ -225,7 +228,7 @@ fn costs(voyage: Voyage, packs: [Mix], billed_in: Currency?) -> Text {
     cost_rows(lines)
   }
 
-  section("COST", ["Supplier"] + cost_headings(billed_in), rows, numbers: [1, 2])
+  section("COST", [left("Supplier")] + cost_columns(billed_in), rows)
 }
 
 fn cost_rows(lines: [Line]) -> List<List<Text>> {
@@ -320,16 +323,16 @@ fn substitutions(items: [Item], walked: Plan) -> Text {
     ])
   }
 
-  section("SUBSTITUTIONS", ["Item", "Replaced by", "First", "Last", "Servings"], rows, numbers: [4])
+  columns = [left("Item"), left("Replaced by"), left("First"), left("Last"), right("Servings")]
+  section("SUBSTITUTIONS", columns, rows)
 }
 
 fn balance(voyage: Voyage, walked: Plan) -> Text {
   title =
     "LEFTOVERS after {date(voyage.schedule.last_day)} (stock + bought = used + spoiled + left)"
-  headings: List<Text> = [
-    "Item", "Unit", "Stock", "Bought", "Used", "Spoiled", "Left", "Left if on time",
-  ]
-  section(title, headings, balance_rows(voyage.items, walked), numbers: [2, 3, 4, 5, 6, 7])
+  amounts = ["Stock", "Bought", "Used", "Spoiled", "Left", "Left if on time"]
+  columns = [left("Item"), left("Unit")] + amounts.map(heading => right(heading))
+  section(title, columns, balance_rows(voyage.items, walked))
 }
 
 fn balance_rows(items: [Item], walked: Plan) -> List<List<Text>> {
@@ -382,16 +385,6 @@ fn by_names(rows: [List<Text>]) -> List<List<Text>> {
   claim is_permutation(result, rows)
 
   rows.sorted_by(row => (unicode.name_key(row[0]), unicode.name_key(row[1])))
-}
-
-// Returns nothing if there are no rows. `numbers` has the columns to align on the right.
-fn section(title: Str, headings: [Text], rows: [List<Text>], numbers: [Int]) -> Text {
-  if rows.is_empty() { return "" }
-  alignments = List.filled_by(headings.size, column => {
-    if numbers.has(column) { unicode.Align.right } else { unicode.Align.left }
-  })
-
-  "{title}\n{unicode.format_table([headings] + rows, alignments)}"
 }
 
 fn date(day: Day) -> time.Date { time.Date.from_day_number(day) }
