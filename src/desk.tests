@@ -181,7 +181,7 @@ pub fn Desk.voyage(self) -> Voyage {
   })
 
   items = Food.all.map(food => @item(food))
-  Voyage { schedule: @schedule(), crew: @crew(), menus, items, is_priced: @is_priced }
+  Voyage { schedule: @schedule(), crew: @crew(), menus, items }
 }
 
 fn Desk.ingredient(self, row: IngredientRow) -> Ingredient {
@@ -249,7 +249,7 @@ pub fn Desk.expected(self, packs: [Mix]) -> (Int, List<Text>) {
   lines = summary(voyage, served, Set.of(short.map(dish => dish.day)).size)
     + checklist.expected(@texts(), date(1), date(voyage.schedule.last_day))
     + shortages(voyage, short)
-    + order(voyage, packs, @rate)
+    + @order(voyage, packs)
     + substitutions(served)
     + leftovers(voyage, outcome)
 
@@ -289,7 +289,7 @@ fn shortages(voyage: Voyage, short: [Dish]) -> List<Text> {
   section("CANNOT BE SUPPLIED", "Date|Menu|Item|Servings|Short by|Unit|Why it isn't ordered", rows)
 }
 
-fn order(voyage: Voyage, packs: [Mix], rate: Percent?) -> List<Text> {
+fn Desk.order(self, voyage: Voyage, packs: [Mix]) -> List<Text> {
   var rows = List<Text>(), costs = List<Text>(), total = 0, total_billed = 0
   for supplier in ["agent", "Farm", "Wharf"] {
     var owed = 0, billed = 0
@@ -298,9 +298,9 @@ fn order(voyage: Voyage, packs: [Mix], rate: Percent?) -> List<Text> {
         count = Int(packs[Int(food)][at])
         if count == 0 or offer.supplier != supplier { continue }
         cost = count * offer.price
-        in_nzd = if rate is some(percent) { converted(cost, percent) } else { 0 }
-        prices = if voyage.is_priced {
-          "|{money(offer.price)}|{cost_cells(cost, in_nzd, rate)}"
+        in_nzd = if @rate is some(percent) { converted(cost, percent) } else { 0 }
+        prices = if @is_priced {
+          "|{money(offer.price)}|{cost_cells(cost, in_nzd, @rate)}"
         } else {
           ""
         }
@@ -311,15 +311,15 @@ fn order(voyage: Voyage, packs: [Mix], rate: Percent?) -> List<Text> {
       }
     }
 
-    if owed > 0 { costs.push("{supplier}|{cost_cells(owed, billed, rate)}") }
+    if owed > 0 { costs.push("{supplier}|{cost_cells(owed, billed, @rate)}") }
     total += owed
     total_billed += billed
   }
 
   if rows.is_empty() { return ["", "ORDER", "Nothing to order."] }
-  if not voyage.is_priced { return section("ORDER", "Supplier|Item|Packs|Pack", rows) }
-  headings = if rate is none { "Cost" } else { "Cost|Cost in NZD" }
-  costs.push("Total|{cost_cells(total, total_billed, rate)}")
+  if not @is_priced { return section("ORDER", "Supplier|Item|Packs|Pack", rows) }
+  headings = if @rate is none { "Cost" } else { "Cost|Cost in NZD" }
+  costs.push("Total|{cost_cells(total, total_billed, @rate)}")
   section("ORDER", "Supplier|Item|Packs|Pack|Price|{headings}", rows)
     + section("COST", "Supplier|{headings}", costs)
 }

@@ -4,7 +4,7 @@ import time
 import unicode
 import ./items { Items, Name }
 import ./sheet { Place }
-import ./voyage { CrewCount, DayCount, Headcount, Ingredient, Menu, Schedule, Voyage }
+import ./voyage { CrewCount, DayCount, Headcount, Ingredient, Menu, Pricing, Schedule, Voyage }
 
 pub data Texts {
   crew: Text,
@@ -23,15 +23,14 @@ CrewRow is csv.Csv
 MenuRow is csv.Csv
 IngredientRow is csv.Csv
 
-pub fn read_voyage(texts: Texts, schedule: Schedule, is_priced: Bool = false) -> Voyage {
+pub fn read_voyage(texts: Texts, schedule: Schedule, pricing: Pricing = :unpriced) -> Voyage {
   departure = time.Date.from_day_number(schedule.departure)
   crew = read_crew(texts.crew, departure)
 
   var known = Items()
-  if is_priced {
-    known.read_priced_catalog(texts.catalog, departure)
-  } else {
-    known.read_catalog(texts.catalog, departure)
+  match pricing {
+    :unpriced => known.read_catalog(texts.catalog, departure)
+    :priced | :converted(_) => known.read_priced_catalog(texts.catalog, departure)
   }
 
   known.read_stock(texts.stock)
@@ -39,7 +38,7 @@ pub fn read_voyage(texts: Texts, schedule: Schedule, is_priced: Bool = false) ->
 
   var menus = read_menus(texts.menus)
   read_ingredients(texts.ingredients, edit menus, edit known)
-  Voyage { schedule, crew, menus: menus.values(), items: known.list, is_priced }
+  Voyage { schedule, crew, menus: menus.values(), items: known.list, pricing }
 }
 
 fn read_crew(text: Str, departure: time.Date) -> List<CrewCount> {

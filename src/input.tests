@@ -199,7 +199,7 @@ fn Spot.read_with(self, typed: Str) -> Voyage {
     substitutes: @file_with(:substitutes, typed),
   }
 
-  read_voyage(texts, schedule, is_priced: true)
+  read_voyage(texts, schedule, pricing: :priced)
 }
 
 fn Spot.complaint_with(self, typed: Str) -> Text {

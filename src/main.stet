@@ -10,7 +10,7 @@ import ./order
 import ./plan
 import ./report
 import ./sheet { Sheet }
-import ./voyage { Schedule, max_voyage_days }
+import ./voyage { Pricing, Schedule, max_voyage_days }
 
 type ReserveDays = Int where it >= 0, "can't be negative"
 
@@ -52,7 +52,10 @@ fn Options.schedule(self) -> Schedule? {
   }
 }
 
-fn Options.billed_in(self) -> Currency? { Currency { code: try @currency, rate: try @rate } }
+fn Options.pricing(self) -> Pricing {
+  if @currency is some(code) and @rate is some(rate) { return :converted(Currency { code, rate }) }
+  if @cheapest { :priced } else { :unpriced }
+}
 
 spec fn days_asked(options: Options) -> Int {
   options.arrive.day_number() - options.depart.day_number() + 1 + options.reserve_days
@@ -89,18 +92,18 @@ fn main() -> u8 {
 
   // A voyage that was read gets its report, unless one of several packs is too small.
   claim after input.read_voyage(_, _, _) returned trip {
-    report.write(trip, _, _, _) returned _ or order.choose_packs(trip) failed _
+    report.write(trip, _, _) returned _ or order.choose_packs(trip) failed _
   }
 
   // The report is of the chosen order, and of the walk with that order aboard.
-  claim before report.write(trip, packs, walked, _) {
+  claim before report.write(trip, packs, walked) {
     order.choose_packs(trip) returned packs and plan.walk(trip, packs) returned walked
   }
 
-  claim every report.write(_, _, _, _) returned text { result == 3 or io.printed() == text.bytes }
+  claim every report.write(_, _, _) returned text { result == 3 or io.printed() == text.bytes }
 
   // A plan in which anyone goes without never exits with 0.
-  claim after report.write(_, _, walked, _) returned _ {
+  claim after report.write(_, _, walked) returned _ {
     result == 3
       or result == if walked.days.any(meals => meals.any(meal => unfed(meal) > 0)) { 1 } else { 0 }
   }
@@ -110,13 +113,13 @@ fn main() -> u8 {
     else return cli.report(cli.invalid("provisions", "--reserve-days runs past the year 9999"))
 
   texts = read_texts(options.folder.path()) catch e { return report_error(2, e.unquoted()) }
-  trip = input.read_voyage(texts, schedule, options.cheapest) catch e {
+  trip = input.read_voyage(texts, schedule, options.pricing()) catch e {
     return report_error(2, e.describe())
   }
 
   packs = order.choose_packs(trip) catch e { return report_error(2, e.describe()) }
   walked = plan.walk(trip, packs)
-  io.with_stdout(print => print(report.write(trip, packs, walked, options.billed_in()))) catch e {
+  io.with_stdout(print => print(report.write(trip, packs, walked))) catch e {
     return report_error(3, "the output is incomplete: {e.text()}")
   }
 

@@ -1,25 +1,28 @@
 // Writes the report's ORDER and COST.
 import ./bill { Line, exact_cost, owed_to }
-import ./currency { Currency, Rate }
+import ./currency { Rate }
 import ./layout { Column, left, right, section }
 import ./mix { Mix }
 import ./money { Cents }
-import ./voyage { Item, Voyage }
+import ./voyage { Item, Pricing, Voyage }
 
-pub fn order(voyage: Voyage, packs: [Mix], billed_in: Currency?) -> Text {
-  rows = order_rows(voyage.items, packs, voyage.is_priced, billed_in?.rate)
+pub fn order(voyage: Voyage, packs: [Mix]) -> Text {
+  rows = order_rows(voyage.items, packs, voyage.pricing)
   if rows.is_empty() { return "ORDER\nNothing to order.\n" }
   var columns: List<Column> = [left("Supplier"), left("Item"), right("Packs"), left("Pack")]
-  if voyage.is_priced { columns.extend([right("Price")] + cost_columns(billed_in)) }
-  section("ORDER", columns, rows)
+  if voyage.pricing is not :unpriced { columns.push(right("Price")) }
+  section("ORDER", columns + cost_columns(voyage.pricing), rows)
 }
 
-fn cost_columns(billed_in: Currency?) -> List<Column> {
-  owners = billed_in else return [right("Cost")]
-  [right("Cost"), right("Cost in {owners.code.upper_ascii()}")]
+fn cost_columns(pricing: Pricing) -> List<Column> {
+  match pricing {
+    :unpriced => []
+    :priced => [right("Cost")]
+    :converted(owners) => [right("Cost"), right("Cost in {owners.code.upper_ascii()}")]
+  }
 }
 
-fn order_rows(items: [Item], packs: [Mix], is_priced: Bool, rate: Rate?) -> List<List<Text>> {
+fn order_rows(items: [Item], packs: [Mix], pricing: Pricing) -> List<List<Text>> {
   require packs.size == items.size
 
   // All that the plan buys has a row, and nothing else has.
@@ -28,38 +31,42 @@ fn order_rows(items: [Item], packs: [Mix], is_priced: Bool, rate: Rate?) -> List
     every row, count in packs[at] {
       if count > 0 {
         line = Line { item: item.name, offer: item.offers[row], packs: count }
-        result.any(cells => orders(cells, line, is_priced, rate))
+        result.any(cells => orders(cells, line, pricing))
       }
     }
   }
 
   // With a rate, each row ends with its own line's cost, converted.
-  claim if is_priced and rate is some(given) {
+  claim if pricing is :converted(owners) {
     every at, line in bill.lines(items, packs) {
-      result[at][6] == currency.text(given.convert(line.cost()))
+      result[at][6] == currency.text(owners.rate.convert(line.cost()))
     }
   }
 
-  bill.lines(items, packs).map(line => order_row(line, is_priced, rate))
+  bill.lines(items, packs).map(line => order_row(line, pricing))
 }
 
-fn order_row(line: Line, is_priced: Bool, rate: Rate?) -> List<Text> {
-  claim orders(result, line, is_priced, rate)
-  claim if is_priced and rate is some(given) {
-    result[6] == currency.text(given.convert(line.cost()))
+fn order_row(line: Line, pricing: Pricing) -> List<Text> {
+  claim orders(result, line, pricing)
+  claim if pricing is :converted(owners) {
+    result[6] == currency.text(owners.rate.convert(line.cost()))
   }
 
   var row: List<Text> = [line.offer.supplier, line.item, "{line.packs}", line.offer.pack]
-  if not is_priced { return row }
+  if pricing is :unpriced { return row }
   row += [money.text(line.offer.price), money.text(line.cost())]
-  if rate is some(given) { row.push(currency.text(given.convert(line.cost()))) }
+  if pricing is :converted(owners) { row.push(currency.text(owners.rate.convert(line.cost()))) }
   row
 }
 
-spec fn orders(row: [Text], line: Line, is_priced: Bool, rate: Rate?) -> Bool {
-  row.size == (if not is_priced { 4 } else if rate is none { 6 } else { 7 })
+spec fn orders(row: [Text], line: Line, pricing: Pricing) -> Bool {
+  row.size == (match pricing {
+    :unpriced => 4
+    :priced => 6
+    :converted(_) => 7
+  })
     and row[..4] == [line.offer.supplier, line.item, "{line.packs}", line.offer.pack]
-    and if is_priced {
+    and if pricing is not :unpriced {
       shows(row[4], line.offer.price) and shows(row[5], exact_cost(line))
     }
 }
@@ -68,16 +75,14 @@ spec fn shows(cell: Str, cents: Int) -> Bool {
   Cents.of(cents) is some(fitting) and cell == money.text(fitting)
 }
 
-pub fn costs(voyage: Voyage, packs: [Mix], billed_in: Currency?) -> Text {
-  if not voyage.is_priced { return "" }
-  lines = bill.lines(voyage.items, packs)
-  rows = if billed_in is some(owners) {
-    converted_cost_rows(lines, owners.rate)
-  } else {
-    cost_rows(lines)
+pub fn costs(voyage: Voyage, packs: [Mix]) -> Text {
+  rows = match voyage.pricing {
+    :unpriced => return ""
+    :priced => cost_rows(bill.lines(voyage.items, packs))
+    :converted(owners) => converted_cost_rows(bill.lines(voyage.items, packs), owners.rate)
   }
 
-  section("COST", [left("Supplier")] + cost_columns(billed_in), rows)
+  section("COST", [left("Supplier")] + cost_columns(voyage.pricing), rows)
 }
 
 fn cost_rows(lines: [Line]) -> List<List<Text>> {

@@ -2,7 +2,6 @@
 import time
 import unicode
 import ./amounts { Amount }
-import ./currency { Currency }
 import ./figures
 import ./galley { Meal, unfed }
 import ./layout { left, right, section }
@@ -13,14 +12,13 @@ import ./plan { Account, Plan }
 import ./slips
 import ./voyage { DayCount, Item, Menu, Schedule, Voyage }
 
-// With `billed_in`, a priced voyage's costs are shown in that currency too.
-pub fn write(voyage: Voyage, packs: [Mix], walked: Plan, billed_in: Currency? = none) -> Text {
+pub fn write(voyage: Voyage, packs: [Mix], walked: Plan) -> Text {
   sections = [
     summary(voyage, walked),
     to_check(voyage),
     shortages(voyage, walked),
-    order_form.order(voyage, packs, billed_in),
-    order_form.costs(voyage, packs, billed_in),
+    order_form.order(voyage, packs),
+    order_form.costs(voyage, packs),
     substitutions(voyage.items, walked),
     balance(voyage, walked),
   ]

@@ -1,6 +1,7 @@
 // What the desk knows about a voyage, and what its menus ask for on each day.
 import time
 import ./amounts { Amount, Measure }
+import ./currency { Currency }
 import ./locker { Day, Lot }
 import ./money { Price }
 
@@ -42,13 +43,18 @@ pub data Ingredient { cycle_day: DayCount, wanted: Portion, substitutes: List<Po
 // `day_one` is any date on which the cycle is at its first day.
 pub data Menu { name: Text, cycle_days: DayCount, day_one: Day, ingredients: List<Ingredient> = [] }
 
-// `is_priced` says whether the catalog's prices were read. If not, no item has a second offer.
+// Which costs the report has.
+pub type Pricing =
+  | unpriced             // None. The catalog's prices aren't read, and no item has a second offer.
+  | priced               // Those in the catalog's currency.
+  | converted(Currency)  // Those, and the same in the shipowner's currency.
+
 pub data Voyage {
   schedule: Schedule,
   crew: List<CrewCount>,
   menus: List<Menu>,
   items: List<Item>,
-  is_priced: Bool = false,
+  pricing: Pricing = :unpriced,
 }
 
 // One ingredient of one menu, for everyone aboard on one day.
