@@ -51,25 +51,47 @@ fn lines_of(item: Item, mix: [Packs]) -> List<Line> {
   found
 }
 
-pub spec fn owed_to(supplier: Str, ordered: [Line]) -> Int {
-  ordered.sum(line => if line.offer.supplier == supplier { exact_cost(line) } else { 0 })
+pub spec fn billed_for(line: Line, rate: Rate) -> Int { nearest_cent(exact_cost(line), rate) }
+
+pub spec fn lines_from(supplier: Str, ordered: [Line]) -> [Line] {
+  ordered.filter(line => line.offer.supplier == supplier)
 }
 
-// Returns what each supplier is owed, in the order of their first lines.
-pub fn by_supplier(ordered: [Line]) -> Map<Text, Cents> {
+// Returns each supplier's lines, with the suppliers in the order of their first lines.
+pub fn by_supplier(ordered: [Line]) -> Map<Text, List<Line>> {
   claim every supplier: Text {
     result.has(supplier) == ordered.any(line => line.offer.supplier == supplier)
   }
 
-  claim every supplier, cents in result { cents == owed_to(supplier, ordered) }
-  claim result.values().sum() == ordered.sum(line => exact_cost(line))
+  claim every supplier, own in result { own == lines_from(supplier, ordered) }
 
-  var owed = Map<Text, Cents>()
-  for line in ordered { owed.get_or_insert(line.offer.supplier, 0) += line.cost() }
-  owed
+  // The suppliers' parts add up to the whole, in either currency.
+  claim result.values().sum(own => own.sum(line => exact_cost(line)))
+    == ordered.sum(line => exact_cost(line))
+
+  claim every rate: Rate {
+    result.values().sum(own => own.sum(line => billed_for(line, rate)))
+      == ordered.sum(line => billed_for(line, rate))
+  }
+
+  var grouped = Map<Text, List<Line>>()
+  for at, line in ordered {
+    invariant every rate: Rate {
+      grouped.values().sum(own => own.sum(each => billed_for(each, rate)))
+        == ordered[..at].sum(each => billed_for(each, rate))
+    }
+
+    grouped.get_or_insert(line.offer.supplier, []).push(line)
+  }
+
+  grouped
 }
 
-pub spec fn billed_for(line: Line, rate: Rate) -> Int { nearest_cent(exact_cost(line), rate) }
+pub fn total(ordered: [Line]) -> Cents {
+  claim result == ordered.sum(line => exact_cost(line))
+
+  ordered.sum(line => line.cost())
+}
 
 // Converts each line and then adds, since converting a sum can differ from that by some cents.
 pub fn converted_total(ordered: [Line], rate: Rate) -> Converted {
@@ -79,32 +101,7 @@ pub fn converted_total(ordered: [Line], rate: Rate) -> Converted {
   claim (result.value() * 1_000_000 - ordered.sum(line => exact_cost(line)) * rate.millionths).abs()
     <= ordered.size * 500_000
 
-  var total = big.Integer.from_int(0)
-  for line in ordered { total = total.add(rate.convert(line.cost())) }
-  total
-}
-
-// Returns each supplier's part of `converted_total`.
-pub fn converted_by_supplier(ordered: [Line], rate: Rate) -> Map<Text, Converted> {
-  claim every supplier: Text {
-    result.has(supplier) == ordered.any(line => line.offer.supplier == supplier)
-  }
-
-  claim every supplier, cents in result {
-    cents.value() == ordered.sum(line => if line.offer.supplier == supplier {
-      billed_for(line, rate)
-    } else {
-      0
-    })
-  }
-
-  claim result.values().sum(cents => cents.value()) == ordered.sum(line => billed_for(line, rate))
-
-  var owed = Map<Text, Converted>()
-  for line in ordered {
-    edit cents = owed.get_or_insert(line.offer.supplier, big.Integer.from_int(0))
-    cents = cents.add(rate.convert(line.cost()))
-  }
-
-  owed
+  var sum = big.Integer.from_int(0)
+  for line in ordered { sum = sum.add(rate.convert(line.cost())) }
+  sum
 }

@@ -1,6 +1,6 @@
 // Writes the report's ORDER and COST.
-import ./bill { Line, exact_cost, owed_to }
-import ./currency { Rate }
+import ./bill { Line, billed_for, exact_cost, lines_from }
+import ./currency { Converted }
 import ./layout { Column, left, right, section }
 import ./mix { Mix }
 import ./money { Cents }
@@ -76,25 +76,21 @@ spec fn shows(cell: Str, cents: Int) -> Bool {
 }
 
 pub fn costs(voyage: Voyage, packs: [Mix]) -> Text {
-  rows = match voyage.pricing {
-    :unpriced => return ""
-    :priced => cost_rows(bill.lines(voyage.items, packs))
-    :converted(owners) => converted_cost_rows(bill.lines(voyage.items, packs), owners.rate)
-  }
-
+  if voyage.pricing is :unpriced { return "" }
+  rows = cost_rows(bill.lines(voyage.items, packs), voyage.pricing)
   section("COST", [left("Supplier")] + cost_columns(voyage.pricing), rows)
 }
 
-fn cost_rows(lines: [Line]) -> List<List<Text>> {
-  // The last row has the sum of all the lines, and each other has that of one supplier's.
+fn cost_rows(lines: [Line], pricing: Pricing) -> List<List<Text>> {
+  // The last row has the sums of all the lines, and each other has those of one supplier's.
   claim result.is_empty() == lines.is_empty()
   claim if result.last() is some(total) {
-    total[0] == "Total" and shows(total[1], lines.sum(line => exact_cost(line)))
+    total[0] == "Total" and has_sums_of(total, lines, pricing)
   }
 
   claim every at in 0..result.size - 1 {
     lines.any(line => line.offer.supplier == result[at][0])
-      and shows(result[at][1], owed_to(result[at][0], lines))
+      and has_sums_of(result[at], lines_from(result[at][0], lines), pricing)
   }
 
   // No supplier is left out, or is there twice.
@@ -107,38 +103,37 @@ fn cost_rows(lines: [Line]) -> List<List<Text>> {
   }
 
   if lines.is_empty() { return [] }
-  owed = bill.by_supplier(lines)
-  rows = owed.entry_list().map(entry => cost_row(entry.key, entry.value))
+  suppliers = bill.by_supplier(lines)
+  rows = suppliers.map((supplier, own) => cost_row(supplier, own, pricing))
   prove every line in lines { rows.any(row => row[0] == line.offer.supplier) } by {
-    prove owed.has(line.offer.supplier)
+    prove suppliers.has(line.offer.supplier)
   }
 
-  rows + [cost_row("Total", owed.values().sum())]
+  rows + [cost_row("Total", lines, pricing)]
 }
 
-fn cost_row(name: Str, cents: Cents) -> List<Text> { [name, money.text(cents)] }
+fn cost_row(name: Str, lines: [Line], pricing: Pricing) -> List<Text> {
+  claim result[0] == name and has_sums_of(result, lines, pricing)
 
-fn converted_cost_rows(lines: [Line], rate: Rate) -> List<List<Text>> {
-  // Each row of `cost_rows` gains a last cell, with the total or with its own supplier's part.
-  claim result.size == cost_rows(lines).size
-  claim every at, row in cost_rows(lines) {
-    result[at].size == row.size + 1 and result[at][..row.size] == row
+  var row: List<Text> = [name, money.text(bill.total(lines))]
+  if pricing is :converted(owners) {
+    row.push(currency.text(bill.converted_total(lines, owners.rate)))
   }
 
-  claim if result.last() is some(total) {
-    total.last() == currency.text(bill.converted_total(lines, rate))
-  }
+  row
+}
 
-  claim every at in 0..result.size - 1 {
-    bill.converted_by_supplier(lines, rate).get(result[at][0]) is some(cents)
-      and result[at].last() == currency.text(cents)
-  }
+// After its name, the row has what these lines cost, and then any sum of their converted costs.
+spec fn has_sums_of(row: [Text], lines: [Line], pricing: Pricing) -> Bool {
+  row.size == (if pricing is :converted(_) { 3 } else { 2 })
+    and shows(row[1], lines.sum(line => exact_cost(line)))
+    and if pricing is :converted(owners) {
+      spells_converted(row[2], lines.sum(line => billed_for(line, owners.rate)))
+    }
+}
 
-  rows = cost_rows(lines)
-  owed = bill.converted_by_supplier(lines, rate)
-  List.filled_by(rows.size, at => {
-    // The total is known by its place, since a supplier may be called Total too.
-    cents = if at == rows.size - 1 { bill.converted_total(lines, rate) } else { owed[rows[at][0]] }
-    rows[at] + [currency.text(cents)]
-  })
+spec fn spells_converted(cell: Str, cents: Int) -> Bool {
+  any converted: Converted {
+    converted.value() == cents and cell == currency.text(converted)
+  }
 }
