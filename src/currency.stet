@@ -44,8 +44,4 @@ pub fn Rate.convert(self, cents: Cents) -> Converted {
   exact.div_rounded(big.Integer.from_int(million), :half_up) else panic("a million isn't 0")
 }
 
-// Spells it as `money.text` does.
-pub fn text(cents: Converted) -> Text {
-  digits = cents.decimal().pad_start(3, '0')
-  "{digits[..digits.size - 2]}.{digits[digits.size - 2..]}"
-}
+pub fn text(cents: Converted) -> Text { money.with_point(cents.decimal()) }

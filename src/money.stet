@@ -22,4 +22,10 @@ pub fn parse_plain(written: Str, places: Size) -> Int? {
   "{whole}{decimals.pad_end(places, '0')}".parse_digits(10)
 }
 
-pub fn text(cents: Cents) -> Text { "{cents / 100}.{Int(cents % 100).zero_pad(2)}" }
+pub fn text(cents: Cents) -> Text { with_point("{cents}") }
+
+// Spells a sum of any size from the digits of its cents, so that "5" is "0.05".
+pub fn with_point(cents: Str) -> Text {
+  digits = cents.pad_start(3, '0')
+  "{digits[..digits.size - 2]}.{digits[digits.size - 2..]}"
+}
