@@ -74,8 +74,8 @@ test "mistakes in the ingredients" {
     == "ingredients.csv, line 2: per_person: must be more than 0"
 }
 
-table Gap     | typed: Str {
-  space       | " "
+table Space   | typed: Str {
+  plain       | " "
   doubled     | "  "
   tab         | "\t"
   lone_cr     | "\r"
@@ -97,7 +97,7 @@ table Unseen      | typed: Str {
 }
 
 // One way to type a cell, of the many that look alike in a spreadsheet.
-data Typing { before: Gap?, between: Gap, after: Gap?, unseen: Unseen, unseen_at: u8 }
+data Typing { before: Space?, between: Space, after: Space?, unseen: Unseen, unseen_at: u8 }
 
 fn Typing.quoted(self, cell: Str) -> Text {
   var text = "{@before?.typed else ""}{cell.replace(" ", @between.typed)}{@after?.typed else ""}"
@@ -242,12 +242,12 @@ table Mark | typed: Str {
 }
 
 // A mark, and whatever comes after it that doesn't show.
-data Stroke { mark: Mark, gap: Gap?, unseen: Unseen }
+data Stroke { mark: Mark, space: Space?, unseen: Unseen }
 
-fn Stroke.typed(self) -> Text { "{@mark.typed}{@gap?.typed else ""}{@unseen.typed}" }
+fn Stroke.typed(self) -> Text { "{@mark.typed}{@space?.typed else ""}{@unseen.typed}" }
 
 test "a cell of ditto marks is a mistake in any column that's read, and ignored in any other" (
-  before: Gap?,
+  before: Space?,
   first: Stroke,
   more: [Stroke?; 2],
 ) {

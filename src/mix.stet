@@ -11,7 +11,7 @@ pub type Packs = i128 where it >= 0
 pub type Mix = List<Packs>
 
 // The meals from this day on take this much more than the stock that's still good on it.
-pub data Gap { since: Day, amount: PositiveAmount }
+pub data Deficit { since: Day, amount: PositiveAmount }
 
 pub spec fn packs_of(mix: [Packs], at: Int) -> Int { mix.get(at) else 0 }
 
@@ -32,8 +32,8 @@ pub spec fn is_allowed(offers: [Offer], mix: [Packs]) -> Bool {
   mix.size == offers.size and mix.count(packs => packs > 0) <= 2
 }
 
-pub spec fn closes(offers: [Offer], mix: [Packs], gaps: [Gap]) -> Bool {
-  every gap in gaps { gap.amount <= bought_for(offers, mix, gap.since) }
+pub spec fn covers(offers: [Offer], mix: [Packs], deficits: [Deficit]) -> Bool {
+  every deficit in deficits { deficit.amount <= bought_for(offers, mix, deficit.since) }
 }
 
 // The mix costs less than the other, or else has fewer packs, or else has more of the first offer
@@ -50,16 +50,16 @@ pub spec fn is_no_worse(offers: [Offer], mix: [Packs], other: [Packs]) -> Bool {
   }
 }
 
-// Returns the best mix of at most two offers that closes every gap.
-pub fn cheapest(offers: [Offer], gaps: [Gap]) -> Mix {
-  claim is_allowed(offers, result) and closes(offers, result, gaps)
+// Returns the best mix of at most two offers that covers every deficit.
+pub fn cheapest(offers: [Offer], deficits: [Deficit]) -> Mix {
+  claim is_allowed(offers, result) and covers(offers, result, deficits)
   claim every other: Mix {
-    if is_allowed(offers, other) and closes(offers, other, gaps) {
+    if is_allowed(offers, other) and covers(offers, other, deficits) {
       is_no_worse(offers, result, other)
     }
   }
 
-  if gaps.is_empty() {
+  if deficits.is_empty() {
     nothing = List.filled(offers.size, Packs(0))
     prove every other: Mix {
       if other.size == offers.size { is_no_worse(offers, nothing, other) }
@@ -70,14 +70,15 @@ pub fn cheapest(offers: [Offer], gaps: [Gap]) -> Mix {
     return nothing
   }
 
-  mixes = mixes_to_try(offers, gaps)
-  best = mixes.min_by(mix => rank(offers, mix)) else panic("an offer lasts through the last gap")
+  mixes = mixes_to_try(offers, deficits)
+  best =
+    mixes.min_by(mix => rank(offers, mix)) else panic("an offer lasts through the last deficit")
   prove every mix in mixes { is_no_worse(offers, best, mix) } by {
     rank_decides(offers, best, mix, rank(offers, best), rank(offers, mix))
   }
 
   prove every other: Mix {
-    if is_allowed(offers, other) and closes(offers, other, gaps) {
+    if is_allowed(offers, other) and covers(offers, other, deficits) {
       is_no_worse(offers, best, other)
     }
   } by {
@@ -89,24 +90,25 @@ pub fn cheapest(offers: [Offer], gaps: [Gap]) -> Mix {
   best
 }
 
-fn mixes_to_try(offers: [Offer], gaps: [Gap]) -> List<Mix> {
-  proved require not gaps.is_empty()
-  claim every mix in result { is_allowed(offers, mix) and closes(offers, mix, gaps) }
+fn mixes_to_try(offers: [Offer], deficits: [Deficit]) -> List<Mix> {
+  proved require not deficits.is_empty()
+  claim every mix in result { is_allowed(offers, mix) and covers(offers, mix, deficits) }
   claim every other: Mix {
-    if is_allowed(offers, other) and closes(offers, other, gaps) {
+    if is_allowed(offers, other) and covers(offers, other, deficits) {
       any mix in result { is_no_worse(offers, mix, other) }
     }
   }
 
-  in_all = largest(gaps)
-  once_expired = offers.map(offer => largest(gaps.filter(gap => gap.since > offer.use_by)))
-  prove are_largest(offers, gaps, in_all, once_expired)
+  in_all = largest(deficits)
+  once_expired =
+    offers.map(offer => largest(deficits.filter(deficit => deficit.since > offer.use_by)))
+  prove are_largest(offers, deficits, in_all, once_expired)
   var mixes = List<Mix>()
   for late in 0..offers.size {
-    // One of the offers has to last through the last gap. The other may expire sooner.
+    // One of the offers has to last through the last deficit. The other may expire sooner.
     if once_expired[late] > 0 { continue }
     for early in 0..offers.size {
-      invariant every mix in mixes { is_allowed(offers, mix) and closes(offers, mix, gaps) }
+      invariant every mix in mixes { is_allowed(offers, mix) and covers(offers, mix, deficits) }
       invariant every done in 0..late {
         once_expired[done] > 0 or every other in 0..offers.size {
           has_best_of_two(mixes, offers, other, done, in_all, once_expired[other])
@@ -118,8 +120,8 @@ fn mixes_to_try(offers: [Offer], gaps: [Gap]) -> List<Mix> {
       }
 
       more = mixes_of_two(offers, early, late, in_all, once_expired[early])
-      prove every mix in more { is_allowed(offers, mix) and closes(offers, mix, gaps) } by {
-        two_close_the_gaps(offers, gaps, in_all, once_expired, mix, early, late)
+      prove every mix in more { is_allowed(offers, mix) and covers(offers, mix, deficits) } by {
+        two_cover_the_deficits(offers, deficits, in_all, once_expired, mix, early, late)
       }
 
       mixes.append(more)
@@ -127,11 +129,11 @@ fn mixes_to_try(offers: [Offer], gaps: [Gap]) -> List<Mix> {
   }
 
   prove every other: Mix {
-    if is_allowed(offers, other) and closes(offers, other, gaps) {
+    if is_allowed(offers, other) and covers(offers, other, deficits) {
       any mix in mixes { is_no_worse(offers, mix, other) }
     }
   } by {
-    two_were_tried(offers, gaps, in_all, once_expired, other)
+    two_were_tried(offers, deficits, in_all, once_expired, other)
   }
 
   mixes
@@ -193,11 +195,11 @@ fn counts_to_try(size: PositiveAmount, other_size: PositiveAmount, amount: Amoun
   counts
 }
 
-fn largest(gaps: [Gap]) -> Amount {
-  claim every gap in gaps { gap.amount <= result }
-  claim result == 0 or any gap in gaps { gap.amount == result }
+fn largest(deficits: [Deficit]) -> Amount {
+  claim every deficit in deficits { deficit.amount <= result }
+  claim result == 0 or any deficit in deficits { deficit.amount == result }
 
-  gaps.map(gap => Amount(gap.amount)).max() else 0
+  deficits.map(deficit => Amount(deficit.amount)).max() else 0
 }
 
 fn of_two(size: Size, early: Size, early_packs: Packs, late: Size, late_packs: Packs) -> Mix {

@@ -5,44 +5,47 @@ fn offers_of(rows: [(Day, Int, Int)]) -> List<Offer> {
   rows.map(((use_by, size, price)) => offer(use_by, size, price))
 }
 
-fn gaps_of(rows: [(Day, Int)]) -> List<Gap> { rows.map(((since, amount)) => Gap { since, amount }) }
+fn deficits_of(rows: [(Day, Int)]) -> List<Deficit> {
+  rows.map(((since, amount)) => Deficit { since, amount })
+}
 
 test "the lowest price for each kilo isn't always the cheapest" {
   rice = offers_of([(99, 25, 4000), (99, 5, 1050)])
-  expect cheapest(rice, gaps_of([(1, 58)])) == [2, 2]
-  expect cheapest(rice, gaps_of([(1, 66)])) == [3, 0]
-  expect cheapest(rice, gaps_of([(1, 15)])) == [0, 3]
+  expect cheapest(rice, deficits_of([(1, 58)])) == [2, 2]
+  expect cheapest(rice, deficits_of([(1, 66)])) == [3, 0]
+  expect cheapest(rice, deficits_of([(1, 15)])) == [0, 3]
   expect cheapest(rice, []) == [0, 0]
 }
 
 test "a third offer isn't used, even if it would save money" {
   oats = offers_of([(99, 10, 1800), (99, 3, 690), (99, 1, 260)])
-  expect cheapest(oats, gaps_of([(1, 14)])) == [1, 0, 4]
+  expect cheapest(oats, deficits_of([(1, 14)])) == [1, 0, 4]
 }
 
 test "a cheap pack that spoils early covers only the days through its date" {
-  gaps = gaps_of([(1, 40), (2, 30), (3, 20), (4, 10)])
-  expect cheapest(offers_of([(2, 10, 1), (4, 10, 900)]), gaps) == [2, 2]
-  expect cheapest(offers_of([(99, 10, 900), (3, 10, 1)]), gaps) == [1, 3]
-  expect cheapest(offers_of([(0, 10, 1), (4, 10, 900)]), gaps) == [0, 4]
+  deficits = deficits_of([(1, 40), (2, 30), (3, 20), (4, 10)])
+  expect cheapest(offers_of([(2, 10, 1), (4, 10, 900)]), deficits) == [2, 2]
+  expect cheapest(offers_of([(99, 10, 900), (3, 10, 1)]), deficits) == [1, 3]
+  expect cheapest(offers_of([(0, 10, 1), (4, 10, 900)]), deficits) == [0, 4]
 }
 
 test "ties go to the fewest packs, and then to the first offers" {
   flour = offers_of([(99, 5, 1000), (99, 10, 2000), (99, 10, 2000)])
-  expect cheapest(flour, gaps_of([(1, 25)])) == [1, 2, 0]
-  expect cheapest(offers_of([(99, 4, 7), (99, 5, 7)]), gaps_of([(1, 27)])) == [3, 3]
+  expect cheapest(flour, deficits_of([(1, 25)])) == [1, 2, 0]
+  expect cheapest(offers_of([(99, 4, 7), (99, 5, 7)]), deficits_of([(1, 27)])) == [3, 3]
 }
 
 // Tries every mix of at most two offers, in the order in which the last ties are settled.
-fn slowly(offers: [Offer], gaps: [Gap]) -> Mix {
-  most = Int(gaps.map(gap => gap.amount).max() else 0)
+fn slowly(offers: [Offer], deficits: [Deficit]) -> Mix {
+  most = Int(deficits.map(deficit => deficit.amount).max() else 0)
   var enough = List<List<Int>>()
   for first in 0..offers.size {
     for second in first + 1..offers.size {
       for packs in 0..=most {
         var mix = List.filled(offers.size, 0)
         mix[first] = packs
-        while mix[second] <= most and not gaps.all(gap => is_closed(offers, mix, gap)) {
+        while mix[second] <= most
+            and not deficits.all(deficit => is_covered(offers, mix, deficit)) {
           mix[second] += 1
         }
 
@@ -58,13 +61,13 @@ fn slowly(offers: [Offer], gaps: [Gap]) -> Mix {
   (best else panic("one offer keeps")).map(packs => Packs(packs))
 }
 
-fn is_closed(offers: [Offer], mix: [Int], gap: Gap) -> Bool {
+fn is_covered(offers: [Offer], mix: [Int], deficit: Deficit) -> Bool {
   var good: i128 = 0
   for at, sold in offers {
-    if sold.use_by >= gap.since { good += sold.size * mix[at] }
+    if sold.use_by >= deficit.since { good += sold.size * mix[at] }
   }
 
-  good >= gap.amount
+  good >= deficit.amount
 }
 
 type Date = Int where 1 <= it <= 4
@@ -78,8 +81,8 @@ test "no other mix is better" (
 ) {
   var offers = offers_of(drawn.map(((use_by, size, price)) => (Day(use_by), Int(size), Int(price))))
   offers[keeps - 1].use_by = 4
-  gaps = wanted.map(((since, amount)) => Gap { since, amount })
-  expect cheapest(offers, gaps) == slowly(offers, gaps)
+  deficits = wanted.map(((since, amount)) => Deficit { since, amount })
+  expect cheapest(offers, deficits) == slowly(offers, deficits)
 }
 
 type Grams = Int where 1 <= it <= 999
@@ -98,7 +101,7 @@ test "the few counts that are tried include the best of two sizes" (
 
   best =
     all.reversed().min_by(mix => (mix[0] * offers[0].price + mix[1] * offers[1].price, mix.sum()))
-  expect cheapest(offers, gaps_of([(1, lacking)])).map(packs => Int(packs))
+  expect cheapest(offers, deficits_of([(1, lacking)])).map(packs => Int(packs))
     == best.map(mix => copy mix[..])
 }
 

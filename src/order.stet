@@ -8,7 +8,7 @@ import ./bill { total_cost }
 import ./galley { Meal }
 import ./locker { Draw, Locker, Lot, drawn_since, is_by_date, lasting }
 import ./mix {
-  Gap, Mix, Packs, bought_for, closes, fewest, is_allowed, is_no_worse, packs_for, packs_of,
+  Deficit, Mix, Packs, bought_for, covers, fewest, is_allowed, is_no_worse, packs_for, packs_of,
 }
 import ./plan { Account, Plan }
 import ./sheet { Place }
@@ -66,9 +66,9 @@ pub fn choose_packs(voyage: Voyage) -> List<Mix> {
   List.filled_by(voyage.items.size, at => {
     item = voyage.items[at]
     stock = Locker(item.stock)
-    gaps = gaps_left(stock, lockers[at].draws)
-    proof closing_the_gaps_is_enough(voyage, at, days, stock.lots, lockers[at].draws, gaps)
-    mix.cheapest(item.offers, gaps)
+    deficits = deficits_left(stock, lockers[at].draws)
+    proof covering_the_deficits_is_enough(voyage, at, days, stock.lots, lockers[at].draws, deficits)
+    mix.cheapest(item.offers, deficits)
   })
 }
 
@@ -235,41 +235,42 @@ fn add_asked(edit totals: [Amount], needs: [Need]) {
 
 // What's eaten from any day on has to come from the purchases, or from stock that's still good on
 // that day. The draws are in order of date.
-fn gaps_left(stock: Locker, draws: [Draw]) -> List<Gap> {
-  claim are_gaps(result, stock.lots, draws, 0)
+fn deficits_left(stock: Locker, draws: [Draw]) -> List<Deficit> {
+  claim are_deficits(result, stock.lots, draws, 0)
 
-  var eaten_from_then: Amount = 0, gaps = List<Gap>()
+  var eaten_from_then: Amount = 0, deficits = List<Deficit>()
   for at, draw in reverse draws {
     invariant eaten_from_then == draws[at..].sum(later => later.amount)
-    invariant are_gaps(gaps, stock.lots, draws, at)
+    invariant are_deficits(deficits, stock.lots, draws, at)
 
     eaten_from_then += draw.amount
     amount = eaten_from_then - stock.good_on(draw.day)
-    if amount > 0 { gaps.push(Gap { since: draw.day, amount }) }
+    if amount > 0 { deficits.push(Deficit { since: draw.day, amount }) }
   }
 
-  gaps
+  deficits
 }
 
-// These are the gaps that the stock leaves at each draw from `first` on.
-spec fn are_gaps(gaps: [Gap], stock: [Lot], draws: [Draw], first: Int) -> Bool {
+// These are the deficits that the stock leaves at each draw from `first` on.
+spec fn are_deficits(deficits: [Deficit], stock: [Lot], draws: [Draw], first: Int) -> Bool {
   require 0 <= first
 
   every at in first..draws.size {
-    gap_from(stock, draws, at) <= 0 or any gap in gaps { is_gap_at(gap, stock, draws, at) }
+    deficit_from(stock, draws, at) <= 0
+      or any deficit in deficits { is_deficit_at(deficit, stock, draws, at) }
   }
-    and every gap in gaps {
-      any at in first..draws.size { is_gap_at(gap, stock, draws, at) }
+    and every deficit in deficits {
+      any at in first..draws.size { is_deficit_at(deficit, stock, draws, at) }
     }
 }
 
-spec fn is_gap_at(gap: Gap, stock: [Lot], draws: [Draw], at: Int) -> Bool {
+spec fn is_deficit_at(deficit: Deficit, stock: [Lot], draws: [Draw], at: Int) -> Bool {
   require 0 <= at < draws.size
 
-  gap.since == draws[at].day and gap.amount == gap_from(stock, draws, at)
+  deficit.since == draws[at].day and deficit.amount == deficit_from(stock, draws, at)
 }
 
-spec fn gap_from(stock: [Lot], draws: [Draw], at: Int) -> Int {
+spec fn deficit_from(stock: [Lot], draws: [Draw], at: Int) -> Int {
   require 0 <= at < draws.size
 
   draws[at..].sum(draw => draw.amount) - lasting(stock, draws[at].day)

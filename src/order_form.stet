@@ -31,7 +31,7 @@ fn order_rows(items: [Item], packs: [Mix], pricing: Pricing) -> List<List<Text>>
     every row, count in packs[at] {
       if count > 0 {
         line = Line { item: item.name, offer: item.offers[row], packs: count }
-        result.any(cells => orders(cells, line, pricing))
+        result.any(cells => is_row_of_line(cells, line, pricing))
       }
     }
   }
@@ -47,7 +47,7 @@ fn order_rows(items: [Item], packs: [Mix], pricing: Pricing) -> List<List<Text>>
 }
 
 fn order_row(line: Line, pricing: Pricing) -> List<Text> {
-  claim orders(result, line, pricing)
+  claim is_row_of_line(result, line, pricing)
   claim if pricing is :converted(owners) {
     result[6] == currency.text(owners.rate.convert(line.cost()))
   }
@@ -59,7 +59,8 @@ fn order_row(line: Line, pricing: Pricing) -> List<Text> {
   row
 }
 
-spec fn orders(row: [Text], line: Line, pricing: Pricing) -> Bool {
+// The row has the line's supplier, item and packs, and any price and cost.
+spec fn is_row_of_line(row: [Text], line: Line, pricing: Pricing) -> Bool {
   row.size == (match pricing {
     :unpriced => 4
     :priced => 6
@@ -67,11 +68,11 @@ spec fn orders(row: [Text], line: Line, pricing: Pricing) -> Bool {
   })
     and row[..4] == [line.offer.supplier, line.item, "{line.packs}", line.offer.pack]
     and if pricing is not :unpriced {
-      shows(row[4], line.offer.price) and shows(row[5], exact_cost(line))
+      spells_cents(row[4], line.offer.price) and spells_cents(row[5], exact_cost(line))
     }
 }
 
-spec fn shows(cell: Str, cents: Int) -> Bool {
+spec fn spells_cents(cell: Str, cents: Int) -> Bool {
   Cents.of(cents) is some(fitting) and cell == money.text(fitting)
 }
 
@@ -126,7 +127,7 @@ fn cost_row(name: Str, lines: [Line], pricing: Pricing) -> List<Text> {
 // After its name, the row has what these lines cost, and then any sum of their converted costs.
 spec fn has_sums_of(row: [Text], lines: [Line], pricing: Pricing) -> Bool {
   row.size == (if pricing is :converted(_) { 3 } else { 2 })
-    and shows(row[1], lines.sum(line => exact_cost(line)))
+    and spells_cents(row[1], lines.sum(line => exact_cost(line)))
     and if pricing is :converted(owners) {
       spells_converted(row[2], lines.sum(line => billed_for(line, owners.rate)))
     }

@@ -20,7 +20,7 @@ pub fn write(voyage: Voyage, packs: [Mix], walked: Plan) -> Text {
     order_form.order(voyage, packs),
     order_form.costs(voyage, packs),
     substitutions(voyage.items, walked),
-    balance(voyage, walked),
+    leftovers(voyage, walked),
   ]
 
   sections.filter(section => not section.is_empty()).join("\n")
@@ -111,7 +111,7 @@ fn shortage_rows(voyage: Voyage, walked: Plan) -> List<List<Text>> {
   claim result.size == walked.days.sum(meals => meals.count(meal => unfed(meal) > 0))
   claim every meals in walked.days {
     every meal in meals {
-      if unfed(meal) > 0 { result.any(row => names(row, voyage, meal)) }
+      if unfed(meal) > 0 { result.any(row => is_row_of_shortage(row, voyage, meal)) }
     }
   }
 
@@ -126,7 +126,7 @@ fn shortage_rows(voyage: Voyage, walked: Plan) -> List<List<Text>> {
 }
 
 // The row has the meal's date, menu and item, and how many go without.
-spec fn names(row: [Text], voyage: Voyage, meal: Meal) -> Bool {
+spec fn is_row_of_shortage(row: [Text], voyage: Voyage, meal: Meal) -> Bool {
   row.size >= 4
     and time.DayNumber.of(meal.need.day) is some(day)
     and row[0].starts_with("{time.Date.from_day_number(day)}")
@@ -138,7 +138,7 @@ spec fn names(row: [Text], voyage: Voyage, meal: Meal) -> Bool {
 }
 
 fn shortage(voyage: Voyage, meal: Meal) -> List<Text> {
-  claim names(result, voyage, meal)
+  claim is_row_of_shortage(result, voyage, meal)
 
   day = meal.need.day
   wanted = meal.need.ingredient.wanted
@@ -192,22 +192,22 @@ fn substitutions(items: [Item], walked: Plan) -> Text {
   section("SUBSTITUTIONS", columns, rows)
 }
 
-fn balance(voyage: Voyage, walked: Plan) -> Text {
+fn leftovers(voyage: Voyage, walked: Plan) -> Text {
   title =
     "LEFTOVERS after {date(voyage.schedule.last_day)} (stock + bought = used + spoiled + left)"
   amounts = ["Stock", "Bought", "Used", "Spoiled", "Left", "Left if on time"]
   columns = [left("Item"), left("Unit")] + amounts.map(heading => right(heading))
-  section(title, columns, balance_rows(voyage.items, walked))
+  section(title, columns, leftover_rows(voyage.items, walked))
 }
 
-fn balance_rows(items: [Item], walked: Plan) -> List<List<Text>> {
+fn leftover_rows(items: [Item], walked: Plan) -> List<List<Text>> {
   require walked.accounts.size == items.size and walked.left_on_arrival.size == items.size
 
   // Only the items of which there never was any are left out.
   claim result.size == walked.accounts.count(account => was_aboard(account))
   claim every at, account in walked.accounts {
     if was_aboard(account) {
-      result.has(balance_row(items[at], account, walked.left_on_arrival[at]))
+      result.has(leftover_row(items[at], account, walked.left_on_arrival[at]))
     }
   }
 
@@ -215,7 +215,7 @@ fn balance_rows(items: [Item], walked: Plan) -> List<List<Text>> {
   for at, item in items {
     account = walked.accounts[at]
     if account.stock + account.bought == 0 { continue }
-    rows.push(balance_row(item, account, walked.left_on_arrival[at]))
+    rows.push(leftover_row(item, account, walked.left_on_arrival[at]))
   }
 
   by_names(rows)
@@ -223,7 +223,7 @@ fn balance_rows(items: [Item], walked: Plan) -> List<List<Text>> {
 
 spec fn was_aboard(account: Account) -> Bool { account.stock > 0 or account.bought > 0 }
 
-fn balance_row(item: Item, account: Account, left_on_arrival: Amount) -> List<Text> {
+fn leftover_row(item: Item, account: Account, left_on_arrival: Amount) -> List<Text> {
   // Each figure is in its own column.
   claim result.size == 8 and result[0] == item.name and result[1] == item.measure.unit
   claim if figures.of_account(account) returns rounded {

@@ -133,47 +133,55 @@ spec fn has_best_of_two(
   }
 }
 
-// These are the largest of all the gaps, and of those after each offer's date.
-spec fn are_largest(offers: [Offer], gaps: [Gap], in_all: Int, once_expired: [Amount]) -> Bool {
+// These are the largest of all the deficits, and of those after each offer's date.
+spec fn are_largest(
+  offers: [Offer],
+  deficits: [Deficit],
+  in_all: Int,
+  once_expired: [Amount],
+) -> Bool {
   once_expired.size == offers.size
-    and every gap in gaps { gap.amount <= in_all }
-    and any gap in gaps { gap.amount == in_all }
+    and every deficit in deficits { deficit.amount <= in_all }
+    and any deficit in deficits { deficit.amount == in_all }
     and every at, amount in once_expired {
-      every gap in gaps { gap.since <= offers[at].use_by or gap.amount <= amount }
-        and (amount == 0
-          or any gap in gaps { gap.since > offers[at].use_by and gap.amount == amount })
+      every deficit in deficits {
+        deficit.since <= offers[at].use_by or deficit.amount <= amount
+      }
+        and (amount == 0 or any deficit in deficits {
+          deficit.since > offers[at].use_by and deficit.amount == amount
+        })
     }
 }
 
-proof fn two_close_the_gaps(
+proof fn two_cover_the_deficits(
   offers: [Offer],
-  gaps: [Gap],
+  deficits: [Deficit],
   in_all: Int,
   once_expired: [Amount],
   mix: [Packs],
   early: Int,
   late: Int,
 ) {
-  require are_largest(offers, gaps, in_all, once_expired)
+  require are_largest(offers, deficits, in_all, once_expired)
   require 0 <= early < offers.size and 0 <= late < offers.size and once_expired[late] == 0
   require is_of_two(mix, offers, early, late, in_all, once_expired[early])
-  claim is_allowed(offers, mix) and closes(offers, mix, gaps)
+  claim is_allowed(offers, mix) and covers(offers, mix, deficits)
 
-  prove every gap in gaps { gap.amount <= bought_for(offers, mix, gap.since) } by {
-    bought_of_two(offers, mix, early, early_part(mix, early, late), late, mix[late], gap.since)
+  prove every deficit in deficits { deficit.amount <= bought_for(offers, mix, deficit.since) } by {
+    bought_of_two(offers, mix, early, early_part(mix, early, late), late, mix[late], deficit.since)
   }
 }
 
-// Any mix that closes the gaps is of two offers that `mixes_to_try` takes together.
+// Any mix that covers the deficits is of two offers that `mixes_to_try` takes together.
 proof fn two_were_tried(
   offers: [Offer],
-  gaps: [Gap],
+  deficits: [Deficit],
   in_all: Int,
   once_expired: [Amount],
   mix: [Packs],
 ) {
-  require are_largest(offers, gaps, in_all, once_expired)
-  require is_allowed(offers, mix) and closes(offers, mix, gaps)
+  require are_largest(offers, deficits, in_all, once_expired)
+  require is_allowed(offers, mix) and covers(offers, mix, deficits)
   claim any late in 0..offers.size {
     once_expired[late] == 0 and any early in 0..offers.size {
       is_of_two(mix, offers, early, late, in_all, once_expired[early])
@@ -193,12 +201,12 @@ proof fn two_were_tried(
   }
 
   count = early_part(mix, early, late)
-  prove every gap in gaps {
-    gap.since <= offers[late].use_by
-      and gap.amount <= count * offers[early].size + mix[late] * offers[late].size
-      and (gap.since <= offers[early].use_by or gap.amount <= mix[late] * offers[late].size)
+  prove every deficit in deficits {
+    deficit.since <= offers[late].use_by
+      and deficit.amount <= count * offers[early].size + mix[late] * offers[late].size
+      and (deficit.since <= offers[early].use_by or deficit.amount <= mix[late] * offers[late].size)
   } by {
-    bought_of_two(offers, mix, early, count, late, mix[late], gap.since)
+    bought_of_two(offers, mix, early, count, late, mix[late], deficit.since)
   }
 }
 
@@ -391,7 +399,7 @@ proof fn takes_least(step: Step, trial: Trial) {
     == step.times * trial.count * step.other_size + trial.count * step.remainder
 }
 
-// A count that closes the rest, with `more` others, and weighs no more in those terms.
+// A count that covers the rest, with `more` others, and weighs no more in those terms.
 proof fn lifts(step: Step, trial: Trial, count: Int, more: Int) {
   require is_step(step) and trial.other_weight >= 0 and 0 <= count <= step.most
   require more * step.other_size + count * step.remainder >= step.rest

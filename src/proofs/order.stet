@@ -1,39 +1,39 @@
-// Shows that the order is the right size.
+// Shows that the order is the right size and the cheapest, and that no price changes a meal.
 part of order
 
-// A mix supplies an item's meals just if it closes the gaps that the stock leaves.
-proof fn closing_the_gaps_is_enough(
+// A mix supplies an item's meals just if it covers the deficits that the stock leaves.
+proof fn covering_the_deficits_is_enough(
   voyage: Voyage,
   item: Int,
   days: [List<Meal>],
   stock: [Lot],
   draws: [Draw],
-  gaps: [Gap],
+  deficits: [Deficit],
 ) {
   require 0 <= item < voyage.items.size and is_permutation(stock, voyage.items[item].stock)
   require is_log_of(draws, voyage.schedule.departure, days, item)
-    and are_gaps(gaps, stock, draws, 0)
+    and are_deficits(deficits, stock, draws, 0)
   claim every packs: Mix {
-    closes(voyage.items[item].offers, packs, gaps) == is_enough(voyage, item, packs, days)
+    covers(voyage.items[item].offers, packs, deficits) == is_enough(voyage, item, packs, days)
   }
 
   departure = voyage.schedule.departure
   offers = voyage.items[item].offers
   prove every packs: Mix {
-    if closes(offers, packs, gaps) { is_enough(voyage, item, packs, days) }
+    if covers(offers, packs, deficits) { is_enough(voyage, item, packs, days) }
   } by {
     prove every offset in 0..days.size {
       eaten_in_all(days[offset..], item) <= supplied(voyage.items[item], packs, departure + offset)
     } by {
-      no_gap_is_left(stock, draws, gaps, offers, packs, departure + offset)
+      no_deficit_is_left(stock, draws, deficits, offers, packs, departure + offset)
     }
   }
 
   prove every packs: Mix {
-    if is_enough(voyage, item, packs, days) { closes(offers, packs, gaps) }
+    if is_enough(voyage, item, packs, days) { covers(offers, packs, deficits) }
   } by {
     prove every at in 0..draws.size {
-      gap_from(stock, draws, at) <= bought_for(offers, packs, draws[at].day)
+      deficit_from(stock, draws, at) <= bought_for(offers, packs, draws[at].day)
     } by {
       day = draws[at].day
       prove drawn_since(draws, day) >= drawn_since(draws[at..], day)
@@ -41,21 +41,21 @@ proof fn closing_the_gaps_is_enough(
   }
 }
 
-proof fn no_gap_is_left(
+proof fn no_deficit_is_left(
   stock: [Lot],
   draws: [Draw],
-  gaps: [Gap],
+  deficits: [Deficit],
   offers: [Offer],
   packs: [Packs],
   date: Int,
 ) {
-  require are_gaps(gaps, stock, draws, 0) and closes(offers, packs, gaps)
+  require are_deficits(deficits, stock, draws, 0) and covers(offers, packs, deficits)
   claim drawn_since(draws, date) <= lasting(stock, date) + bought_for(offers, packs, date)
 
   if draws.find_where(draw => date <= draw.day) is some(at) {
     prove drawn_since(draws[..at], date) == 0
     prove drawn_since(draws[at..], date) <= draws[at..].sum(draw => draw.amount)
-    prove gap_from(stock, draws, at) <= bought_for(offers, packs, draws[at].day)
+    prove deficit_from(stock, draws, at) <= bought_for(offers, packs, draws[at].day)
   }
 }
 
