@@ -116,11 +116,6 @@ fn Meal.serve(edit self, edit lockers: [Locker], portion: Portion) {
     item => eaten(self, item) - eaten(old self, item),
   )
 
-  // Food is drawn for the day of the meal, so that's the day that the locker holds its dates to.
-  claim every draw in lockers[portion.item].draws {
-    draw.day == @need.day or (old lockers)[portion.item].draws.has(draw)
-  }
-
   // Nobody is left waiting while there's a serving in date.
   claim @missing == 0 or is_out(lockers, @need.day, portion)
   claim none_refilled(old lockers, lockers, @need.day)

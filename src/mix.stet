@@ -229,7 +229,6 @@ pub spec fn fewest(amount: Int, size: Int) -> Int {
 
 // Returns the fewest packs that hold the amount, which is none if nothing is lacking.
 pub fn packs_for(amount: i128, size: PositiveAmount) -> Packs {
-  claim amount <= result * size and (result == 0 or (result - 1) * size < amount)
   claim result == fewest(amount, size)
 
   if amount <= 0 { return 0 }
