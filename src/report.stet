@@ -57,7 +57,8 @@ fn to_check(voyage: Voyage) -> Text {
 
   if lines.is_empty() { return "" }
 
-  // As a table of one column, it has a name's control characters replaced, as the others do.
+  // A table replaces U+10FE80 to U+10FEFF as unsafe to print. So this is a table of one column,
+  // to spell a name as the others do.
   "TO CHECK\n{unicode.format_table(lines.map(line => [line]), [])}"
 }
 

@@ -108,3 +108,11 @@ test "a shortage of less than a gram doesn't print as nothing" {
   found.menus[0].ingredients[0].wanted.amount = 1
   expect report_on(found, [[], []]).count("2 of 2     0.001  kg") == 10
 }
+
+test "a character that's unsafe to print is replaced in TO CHECK, as in the leftovers" {
+  var found = kale_and_peas(item([(99, 20 * one)]), item([(99, one)]))
+  found.menus[0].ingredients[0].substitutes = []
+  found.items[1].name = "Peas\u{10fe80}"
+  text = report_on(found, [[], []])
+  expect text.contains("\nPeas\u{fffd} is in stock.csv") and text.contains("\nPeas\u{fffd}  kg")
+}
