@@ -1,32 +1,30 @@
 import ./amounts { one }
+import ./files { Rows, priced_headings, texts_from }
 import ./sheet { Sheet }
 import ./voyage { Portion }
 
 // The ship departs on 1970-01-11.
 const schedule = Schedule { departure: 10, arrival: 12, last_day: 13 }
 
-fn texts_of(
-  crew: Str = "1970-01-11,20",
-  menus: Str = "Lunch,2,1970-01-01",
-  ingredients: Str = "lunch,2,Kale,100 g",
-) -> Texts {
-  Texts {
-    crew: "date,crew\n{crew}",
-    menus: "menu,cycle_days,day_one\n{menus}",
-    ingredients: "menu,day,item,per_person\n{ingredients}",
-    stock: "item,amount,use_by\n",
-    catalog: "item,supplier,pack,contents,shelf_days\nPeas,A,bag,1 kg,300",
-    substitutes: "item,amount,substitute,substitute_amount\nKale,2 lb,Peas,1 lb",
-  }
+const lunch = Rows {
+  crew: "1970-01-11,20",
+  menus: "Lunch,2,1970-01-01",
+  ingredients: "lunch,2,Kale,100 g",
+  stock: "Kale,2 lb,1970-01-12",
+  catalog_headings: priced_headings,
+  catalog: "Peas,A,bag,1 kg,300,4",
+  substitutes: "Kale,2 lb,Peas,1 lb",
 }
 
+fn voyage_from(texts: Texts) -> Voyage { read_voyage(texts, schedule, :priced) }
+
 fn complaint(texts: Texts) -> Text {
-  _ = read_voyage(texts, schedule) catch mistake { return mistake.describe() }
+  _ = voyage_from(texts) catch mistake { return mistake.describe() }
   "accepted"
 }
 
 test "the files make a voyage" {
-  found = read_voyage(texts_of(), schedule)
+  found = voyage_from(lunch.texts())
   kale = Ingredient {
     cycle_day: 2,
     wanted: Portion { item: 1, amount: one / 10 },
@@ -39,38 +37,35 @@ test "the files make a voyage" {
 }
 
 test "an item is spelled as in the catalog, whatever the other files call it" {
-  texts = Texts {
-    ..texts_of(ingredients: "Lunch,1,peas,1 g"),
-    stock: "item,amount,use_by\nPEAS,1 kg,none",
-  }
-
-  expect read_voyage(texts, schedule).items.map(item => item.name) == ["Peas", "Kale"]
+  rows = Rows { ..lunch, ingredients: "Lunch,1,peas,1 g", stock: "PEAS,1 kg,none" }
+  expect voyage_from(rows.texts()).items.map(item => item.name) == ["Peas", "Kale"]
 }
 
 test "mistakes in the crew list" {
-  expect complaint(texts_of(crew: each("", "1970-01-12,20")))
+  expect complaint(Rows { ..lunch, crew: each("", "1970-01-12,20") }.texts())
     == "crew.csv: there's no count on or before the departure, 1970-01-11"
-  expect complaint(texts_of(crew: "1970-01-11,20\n1970-01-11,21"))
+  expect complaint(Rows { ..lunch, crew: "1970-01-11,20\n1970-01-11,21" }.texts())
     == "crew.csv, line 3: 1970-01-11 is listed twice"
-  expect complaint(texts_of(crew: "1970-01-11,{each(-1, 100_001)}"))
+  expect complaint(Rows { ..lunch, crew: "1970-01-11,{each(-1, 100_001)}" }.texts())
     == "crew.csv, line 2: crew: must be 0 to 100000"
 }
 
 test "mistakes in the menus" {
-  expect complaint(texts_of(menus: "")) == "menus.csv: there are no menus"
-  expect complaint(texts_of(menus: "Lunch,0,1970-01-01"))
+  expect complaint(Rows { ..lunch, menus: "" }.texts()) == "menus.csv: there are no menus"
+  expect complaint(Rows { ..lunch, menus: "Lunch,0,1970-01-01" }.texts())
     == "menus.csv, line 2: cycle_days: must be at least 1"
-  expect complaint(texts_of(menus: "Lunch,2,1970-01-01\nLUNCH,3,1970-01-01"))
+  expect complaint(Rows { ..lunch, menus: "Lunch,2,1970-01-01\nLUNCH,3,1970-01-01" }.texts())
     == "menus.csv, line 3: LUNCH is listed twice"
 }
 
 test "mistakes in the ingredients" {
-  expect complaint(texts_of(ingredients: "")) == "ingredients.csv: nothing is listed for Lunch"
-  expect complaint(texts_of(ingredients: "Tea,1,Kale,1 g"))
+  expect complaint(Rows { ..lunch, ingredients: "" }.texts())
+    == "ingredients.csv: nothing is listed for Lunch"
+  expect complaint(Rows { ..lunch, ingredients: "Tea,1,Kale,1 g" }.texts())
     == "ingredients.csv, line 2: Tea isn't in menus.csv"
-  expect complaint(texts_of(ingredients: "Lunch,3,Kale,1 g"))
+  expect complaint(Rows { ..lunch, ingredients: "Lunch,3,Kale,1 g" }.texts())
     == "ingredients.csv, line 2: Lunch has a 2-day cycle, so no day 3"
-  expect complaint(texts_of(ingredients: "Lunch,1,Kale,0 g"))
+  expect complaint(Rows { ..lunch, ingredients: "Lunch,1,Kale,0 g" }.texts())
     == "ingredients.csv, line 2: per_person: must be more than 0"
 }
 
@@ -119,31 +114,24 @@ fn retyped(file: Str, ways: [Typing; 7]) -> Text {
 }
 
 test "files that look alike make the same voyage" (ways: [[Typing; 7]; 6]) {
-  plain = Texts {
-    crew: "date,crew\n1970-01-11,20",
-    menus: "menu,cycle days,day one\nNight meal,12,1970-01-01",
-    ingredients: "menu,day,item,per person\nNight meal,11,Bok choy,100 g",
-    stock: "item,amount,use by\nBok choy,2 lb,1970-01-12\nSnow peas,1 kg,none\nSnowpeas,1 kg,none",
-    catalog: "item,supplier,pack,contents,shelf days\nSnow peas,Cold store,big bag,4 x 1 kg,300",
-    substitutes: "item,amount,substitute,substitute amount\nBok choy,2 lb,Snow peas,1 lb",
+  rows = Rows {
+    ..lunch,
+    menus: "Night meal,12,1970-01-01",
+    ingredients: "Night meal,11,Bok choy,100 g",
+    stock: "Bok choy,2 lb,1970-01-12\nSnow peas,1 kg,none\nSnowpeas,1 kg,none",
+    catalog: "Snow peas,Cold store,big bag,4 x 1 kg,300,4",
+    substitutes: "Bok choy,2 lb,Snow peas,1 lb",
   }
 
-  typed = Texts {
-    crew: retyped(plain.crew, ways[0]),
-    menus: retyped(plain.menus, ways[1]),
-    ingredients: retyped(plain.ingredients, ways[2]),
-    stock: retyped(plain.stock, ways[3]),
-    catalog: retyped(plain.catalog, ways[4]),
-    substitutes: retyped(plain.substitutes, ways[5]),
-  }
-
-  found = read_voyage(typed, schedule)
-  expect found == read_voyage(plain, schedule)
+  // A heading may have a space for its underscore.
+  typed = texts_from(file => retyped(rows.text(file).replace("_", " "), ways[Int(file)]))
+  found = voyage_from(typed)
+  expect found == voyage_from(rows.texts())
+  expect read_voyage(typed, schedule) == read_voyage(rows.texts(), schedule)
   expect found.items.map(item => item.name) == ["Snow peas", "Bok choy", "Snowpeas"]
 }
 
-// To CSV, all that's between the two marks is one cell, so the kale would never be ordered.
-test "ditto marks can't hide a row" {
+test "a bare ditto mark is an unclosed quote, even with another below it" {
   ingredients = """
     menu,day,dish,item,per_person
     Lunch,1,Stir-fry,Beef,200 g
@@ -151,18 +139,14 @@ test "ditto marks can't hide a row" {
     Lunch,1,",Peas,50 g
     """
 
-  expect complaint(Texts { ..texts_of(), ingredients })
+  expect complaint(Texts { ..lunch.texts(), ingredients })
     .starts_with("ingredients.csv, line 3: a quote isn't closed on this line.")
 }
 
-// Each file's last column isn't read, and nor is its empty row.
-table noted(file: Sheet) -> Str {
-  :crew        => "date,crew,note\n,,\n1970-01-11,20,full"
-  :menus       => "menu,cycle_days,day_one,note\n,,,\nLunch,2,1970-01-01,hot"
-  :ingredients => "menu,day,item,per_person,note\n,,,,\nLunch,2,Kale,100 g,raw"
-  :stock       => "item,amount,use_by,note\n,,,\nKale,2 lb,1970-01-12,top"
-  :catalog     => "item,supplier,pack,contents,shelf_days,price,note\n,\nPeas,A,bag,1 kg,300,4,dry"
-  :substitutes => "item,amount,substitute,substitute_amount,note\n,\nKale,2 lb,Peas,1 lb,cold"
+// One of the files of `lunch`, with a last column and an empty row that aren't read.
+fn noted(file: Sheet) -> Text {
+  lines = lunch.text(file).lines().map(line => Text(line))
+  "{lines[0]},note\n{",".repeat(lines[0].count(",") + 1)}\n{lines[1]},fresh"
 }
 
 data Spot { file: Sheet, line: Int, column: Int }
@@ -182,36 +166,21 @@ fn Spot.cell(self) -> Text { noted(@file).lines()[@line - 1].split(',').list()[@
 
 fn Spot.describe(self) -> Text { "{@file.file_name}, line {@line}" }
 
-fn Spot.file_with(self, file: Sheet, typed: Str) -> Text {
-  var grid = noted(file).lines().map(row => row.split(',').map(cell => Text(cell)))
-  if file == @file { grid[@line - 1][@column] = typed }
-  grid.map(row => row.join(",")).join("\n")
-}
-
-// Reads the six files, prices and all, with this typed in place of the spot's cell.
-fn Spot.read_with(self, typed: Str) -> Voyage {
-  texts = Texts {
-    crew: @file_with(:crew, typed),
-    menus: @file_with(:menus, typed),
-    ingredients: @file_with(:ingredients, typed),
-    stock: @file_with(:stock, typed),
-    catalog: @file_with(:catalog, typed),
-    substitutes: @file_with(:substitutes, typed),
-  }
-
-  read_voyage(texts, schedule, pricing: :priced)
-}
-
-fn Spot.complaint_with(self, typed: Str) -> Text {
-  _ = @read_with(typed) catch mistake { return mistake.describe() }
-  "accepted"
+// The six noted files, with this typed in place of the spot's cell.
+fn Spot.with_cell(self, typed: Str) -> Texts {
+  texts_from(file => {
+    var grid = noted(file).lines().map(row => row.split(',').map(cell => Text(cell)))
+    if file == @file { grid[@line - 1][@column] = typed }
+    grid.map(row => row.join(",")).join("\n")
+  })
 }
 
 test "a quoted cell has to close on its own line, in any file, row and column" {
   spot = each(every_spot())
   rest = each("", "\n\"", "\r\n\"", "\"\"\n\"", "\n\nand more\"", "\n\"and more")
-  expect spot.read_with("\"{spot.cell()}\"") == spot.read_with(spot.cell())
-  expect spot.complaint_with("\"{spot.cell()}{rest}")
+  expect voyage_from(spot.with_cell("\"{spot.cell()}\""))
+    == voyage_from(spot.with_cell(spot.cell()))
+  expect complaint(spot.with_cell("\"{spot.cell()}{rest}"))
     .starts_with("{spot.describe()}: a quote isn't closed on this line.")
 }
 
@@ -226,9 +195,9 @@ test "a control character is dropped from any cell, unless it's a space" {
     for at in [0, cell.size / 2, cell.size] {
       typed = "\"{cell[..at]}{char_at(code)}{cell[at..]}\""
       seen = "{cell[..at]}{seen_as}{cell[at..]}"
-      expect spot.complaint_with(typed) == spot.complaint_with(seen)
-      if spot.complaint_with(seen) == "accepted" {
-        expect spot.read_with(typed) == spot.read_with(seen)
+      expect complaint(spot.with_cell(typed)) == complaint(spot.with_cell(seen))
+      if complaint(spot.with_cell(seen)) == "accepted" {
+        expect voyage_from(spot.with_cell(typed)) == voyage_from(spot.with_cell(seen))
       }
     }
   }
@@ -256,10 +225,10 @@ test "a cell of ditto marks is a mistake in any column that's read, and ignored 
   for spot in every_spot().filter(spot => spot.line == 3) {
     heading = Spot { ..spot, line: 1 }
     if heading.cell() == "note" {
-      expect spot.read_with(typed) == spot.read_with("")
-      expect heading.read_with(typed) == spot.read_with("")
+      expect voyage_from(spot.with_cell(typed)) == voyage_from(spot.with_cell(""))
+      expect voyage_from(heading.with_cell(typed)) == voyage_from(spot.with_cell(""))
     } else {
-      expect spot.complaint_with(typed)
+      expect complaint(spot.with_cell(typed))
         == "{spot.describe()}: {heading.cell()}: can't be a ditto mark, so write the cell out"
     }
   }
@@ -268,6 +237,6 @@ test "a cell of ditto marks is a mistake in any column that's read, and ignored 
 test "a name may have such marks, if it has anything else" {
   name = each(`12" tray`, "“Tan”", "\u{3003} 2", "'", "”.")
   supplier = Spot { file: :catalog, line: 3, column: 1 }
-  found = supplier.read_with("\"{name.replace(`"`, `""`)}\"")
+  found = voyage_from(supplier.with_cell("\"{name.replace(`"`, `""`)}\""))
   expect found.items[0].offers[0].supplier == name
 }
