@@ -2,6 +2,7 @@
 //
 // The model is written from the rules, and calls none of the program's functions.
 import time
+import ./files { Rows }
 import ./input { Texts }
 import ./order
 import ./plan
@@ -105,7 +106,7 @@ const menu_names: List<Text> = ["Lunch", "Barbecue", "Dinner"]
 // The program refuses a day past the cycle's end, a second pack of an item, an item as its own
 // substitute, and a pair that's listed twice.
 fn Draft.texts(self) -> Texts {
-  var menus = "menu,cycle_days,day_one\n", ingredients = "menu,day,item,per_person\n"
+  var menus = "", ingredients = ""
   for at, menu in @menus {
     menus.add("{menu_names[at]},{menu.cycle_days},{date(menu.day_one)}\n")
     for (day, name) in menu.ingredients {
@@ -113,24 +114,24 @@ fn Draft.texts(self) -> Texts {
     }
   }
 
-  var stock = "item,amount,use_by\n"
+  var stock = ""
   for row in @stock.filter_map(row => row) {
     stock.add("{row.name.cell()},{row.kilos} kg,{date(row.use_by)}\n")
   }
 
-  var catalog = "item,supplier,pack,contents,shelf_days\n", sold = Set<Food>()
+  var catalog = "", sold = Set<Food>()
   for name in @catalog.filter_map(name => name) {
     if sold.add(name.food) { catalog.add("{name.cell()},Grocer,sack,5 kg,3\n") }
   }
 
-  var substitutes = "item,amount,substitute,substitute_amount\n", pairs = Set<(Food, Food)>()
+  var substitutes = "", pairs = Set<(Food, Food)>()
   for (name, instead) in @substitutes {
     if name.food != instead.food and pairs.add((name.food, instead.food)) {
       substitutes.add("{name.cell()},1 kg,{instead.cell()},1 kg\n")
     }
   }
 
-  Texts { crew: "date,crew\n{date(5)},{@crew}\n", menus, ingredients, stock, catalog, substitutes }
+  Rows { crew: "{date(5)},{@crew}", menus, ingredients, stock, catalog, substitutes }.texts()
 }
 
 test "every slip is pointed out once, and nothing else is" (draft: Draft) {

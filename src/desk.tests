@@ -4,7 +4,7 @@
 import time
 import ./amounts { Measure }
 import ./checklist
-import ./input { Texts }
+import ./files { Rows, priced_headings }
 import ./locker { Lot }
 import ./model { Outcome }
 import ./mix { Mix, Packs }
@@ -122,11 +122,11 @@ pub fn Desk.options(self) -> Text {
     + if @is_priced { " --cheapest{billing}" } else { "" }
 }
 
-fn Desk.texts(self) -> Texts {
-  var crew = "date,crew\n"
+pub fn Desk.rows(self) -> Rows {
+  var crew = ""
   for count in @crew() { crew.add("{date(count.since)},{count.crew}\n") }
 
-  var menus = "menu,cycle_days,day_one\n", ingredients = "menu,day,item,per_person\n"
+  var menus = "", ingredients = ""
   for at, menu in @menus {
     menus.add("{menu_names[at]},{menu.cycle_days},{date(menu.day_one)}\n")
     for row in menu.rows() {
@@ -134,13 +134,13 @@ fn Desk.texts(self) -> Texts {
     }
   }
 
-  var stock = "item,amount,use_by\n"
+  var stock = ""
   for row in @stock_rows() {
     use_by = row.use_by.map(day => "{date(day)}") else "none"
     stock.add("{row.food.title},{row.food.cell(row.units)},{use_by}\n")
   }
 
-  var catalog = "item,supplier,pack,contents,shelf_days,price\n"
+  var catalog = ""
   for at in 0..pack_names.size {
     for food in reverse Food.all {
       offer = @offers(food).get(at) else continue
@@ -149,26 +149,13 @@ fn Desk.texts(self) -> Texts {
     }
   }
 
-  var substitutes = "item,amount,substitute,substitute_amount\n"
+  var substitutes = ""
   for row in @substitute_rows() {
     substitutes.add("{row.food.title},{row.food.cell(row.units)},")
     substitutes.add("{row.substitute.title},{row.substitute.cell(row.units * row.times)}\n")
   }
 
-  Texts { crew, menus, ingredients, stock, catalog, substitutes }
-}
-
-// Returns each file's name and text.
-pub fn Desk.files(self) -> List<(Text, Text)> {
-  texts = @texts()
-  [
-    ("crew.csv", texts.crew),
-    ("menus.csv", texts.menus),
-    ("ingredients.csv", texts.ingredients),
-    ("stock.csv", texts.stock),
-    ("catalog.csv", texts.catalog),
-    ("substitutes.csv", texts.substitutes),
-  ]
+  Rows { crew, menus, ingredients, stock, catalog_headings: priced_headings, catalog, substitutes }
 }
 
 // What the files say, in the model's units. Its items are in the order of `Food.all`.
@@ -247,7 +234,7 @@ pub fn Desk.expected(self, packs: [Mix]) -> (Int, List<Text>) {
   served = dishes(voyage, outcome)
   short = served.filter(dish => dish.plates.any(plate => plate is none))
   lines = summary(voyage, served, Set.of(short.map(dish => dish.day)).size)
-    + checklist.expected(@texts(), date(1), date(voyage.schedule.last_day))
+    + checklist.expected(@rows().texts(), date(1), date(voyage.schedule.last_day))
     + shortages(voyage, short)
     + @order(voyage, packs)
     + substitutions(served)

@@ -1,88 +1,11 @@
 // These tests run the real main on a simulated machine.
 import server/scenarios { CommandResult, run_command, start_command, write_file }
+import ./command/helpers {
+  example_voyage, expect_as_modeled, expect_ditto, expect_open_quote, five_days, is_shown,
+  priced_ship, refusal, small_ship, ten_days, two_menus, week, with_example, with_folder, with_rows,
+}
 import ./desk { Desk }
-import ./model
-
-const crew = "date,crew\n2027-02-01,10\n2027-02-04,12\n"
-const menus = "menu,cycle_days,day_one\nBreakfast,1,2027-01-01\nDinner,2,2027-01-31\n"
-
-const ingredients = """
-  menu,day,dish,item,per_person
-  Breakfast,1,Omelette,Eggs,2 each
-  Dinner,1,Stew,Beef,8 oz
-  Dinner,2,Salad,Tomatoes,200 g
-  """
-
-const stock = "item,amount,use_by\nEggs,5 dozen,2027-02-02\nBeef,3 lb,2027-06-01\n"
-
-const catalog = """
-  item,supplier,pack,contents,shelf_days
-  Eggs,Farm,tray,2.5 dozen,21
-  Beef,Butcher,box,5 lb,180
-  Tomatoes,Farm,crate,3 kg,3
-  Canned tomatoes,Grocer,case,6 x 400 g,700
-  """
-
-const substitutes =
-  "item,amount,substitute,substitute_amount\nTomatoes,1 kg,Canned tomatoes,800 g\n"
-
-const week = "ship --depart 2027-02-01 --arrive 2027-02-05 --reserve-days 2"
-
-fn with_tool(scene: fn()) {
-  files: List<(Str, [u8])> = [
-    ("ship/crew.csv", crew),
-    ("ship/menus.csv", menus),
-    ("ship/ingredients.csv", ingredients),
-    ("ship/stock.csv", stock),
-    ("ship/catalog.csv", catalog),
-    ("ship/substitutes.csv", substitutes),
-  ]
-
-  scenarios.run(main, autostart: false, files: files, scene)
-}
-
-const example = embed "../example/"
-const example_voyage = "ship --depart 2027-02-01 --arrive 2027-02-19 --reserve-days 4"
-
-// Has the example of README.md, after the first text of each slip has become its second.
-fn with_example(slips: [(Str, Str)], scene: fn()) {
-  with_tool(() => {
-    for (name, contents) in example {
-      var text = Text(contents.utf8() else panic("the example is in UTF-8"))
-      for (meant, typed) in slips { text = text.replace(meant, typed) }
-      write_file("ship/{name}", text)
-    }
-
-    scene()
-  })
-}
-
-// Has these rows under the files' headings.
-fn with_rows(rows: Rows, scene: fn()) {
-  with_tool(() => {
-    write_file("ship/crew.csv", "date,crew\n{rows.crew}\n")
-    write_file("ship/menus.csv", "menu,cycle_days,day_one\n{rows.menus}")
-    write_file("ship/ingredients.csv", "menu,day,item,per_person\n{rows.ingredients}")
-    write_file("ship/stock.csv", "item,amount,use_by\n{rows.stock}")
-    write_file("ship/catalog.csv", "{rows.catalog_headings}\n{rows.catalog}")
-    write_file(
-      "ship/substitutes.csv",
-      "item,amount,substitute,substitute_amount\n{rows.substitutes}",
-    )
-
-    scene()
-  })
-}
-
-data Rows {
-  crew: Str = "2027-02-01,20",
-  menus: Str = "Lunch,1,2027-02-01",
-  ingredients: Str = "Lunch,1,Rice,100 g",
-  stock: Str = "",
-  catalog_headings: Str = "item,supplier,pack,contents,shelf_days",
-  catalog: Str = "Rice,Grocer,sack,25 kg,none",
-  substitutes: Str = "",
-}
+import ./files { Rows }
 
 // Worked by hand. There are 3 days of 10 people, and then 4 days of 12.
 // - Eggs: 156 are eaten. 40 of the 60 aboard are eaten in time, so 116 take 4 trays of 30.
@@ -90,7 +13,7 @@ data Rows {
 // - Tomatoes, on days 1 and 3: 4 kg take 2 crates. On days 5 and 7 they have expired, and 24
 //   servings of 160 g take 2 cases of 2.4 kg.
 test "a week's order" with scenarios {
-  with_tool(() => {
+  with_rows(two_menus, () => {
     expect run_command(week) == CommandResult {
       stdout: """
         Departs 2027-02-01, due 2027-02-05, with 2 reserve days.
@@ -121,8 +44,7 @@ test "a week's order" with scenarios {
 }
 
 test "days that can't be supplied are named, and the rest is still ordered" with scenarios {
-  with_tool(() => {
-    write_file("ship/substitutes.csv", "item,amount,substitute,substitute_amount\n")
+  with_rows(Rows { ..two_menus, substitutes: "" }, () => {
     result = run_command(week)
     expect (result.exit_code, result.stderr) == (1, "")
     expect result.stdout.contains("""
@@ -142,8 +64,7 @@ test "days that can't be supplied are named, and the rest is still ordered" with
 
 // 120 eggs are aboard, and still only 40 of them are eaten in time.
 test "two rows of stock that are alike are two lots" with scenarios {
-  with_tool(() => {
-    write_file("ship/stock.csv", stock + "Eggs,5 dozen,2027-02-02\n")
+  with_rows(Rows { ..two_menus, stock: two_menus.stock + "\nEggs,5 dozen,2027-02-02" }, () => {
     expect run_command(week).stdout.contains(
       "Eggs             each  120.000  120.000  156.000   80.000  4.000           52.000\n"
     )
@@ -152,17 +73,18 @@ test "two rows of stock that are alike are two lots" with scenarios {
 
 // 34 lb are eaten, so the 31 lb that aren't aboard take 7 boxes.
 test "an ingredient that's listed twice for a day is ordered twice" with scenarios {
-  with_tool(() => {
-    write_file("ship/ingredients.csv", ingredients + "\nDinner,1,Stew,Beef,8 oz")
-    expect run_command(week).stdout.contains("Butcher   Beef                 7  box, 5 lb\n")
-  })
+  with_rows(
+    Rows { ..two_menus, ingredients: two_menus.ingredients + "\nDinner,1,Beef,8 oz" },
+    () => {
+      expect run_command(week).stdout.contains("Butcher   Beef                 7  box, 5 lb\n")
+    },
+  )
 }
 
 // A no-break space, a doubled space and a zero-width space come with text that's pasted in.
 test "a name is the same item, whatever is in it that can't be seen" with scenarios {
   name = each("Canned\u{a0}tomatoes", "Canned  tomatoes", "Canned tomatoes\u{200b}")
-  with_tool(() => {
-    write_file("ship/stock.csv", stock + "{name},4 kg,none\n")
+  with_rows(Rows { ..two_menus, stock: two_menus.stock + "\n{name},4 kg,none" }, () => {
     report = run_command(week).stdout
     expect report.contains("Canned tomatoes  kg     4.000    0.000    3.840    0.000  0.160")
     expect not report.contains("Grocer")
@@ -227,6 +149,7 @@ test "a forgotten day is pointed out" with scenarios {
 
 test "each menu's gaps have one line, in the order of menus.csv" with scenarios {
   rows = Rows {
+    ..small_ship,
     menus: "Lunch,3,2027-02-01\nBarbecue,7,2027-02-01",
     ingredients: "Barbecue,5,Beef,250 g\nLunch,1,Rice,100 g\nLunch,2,Rice,100 g",
     catalog: "Rice,Grocer,sack,25 kg,none\nBeef,Butcher,box,10 kg,180",
@@ -262,7 +185,7 @@ test "each menu's gaps have one line, in the order of menus.csv" with scenarios 
 }
 
 test "only the days that come up are gaps, however long the cycle is" with scenarios {
-  with_rows(Rows { menus: "Lunch,9223372036854775807,2027-02-04" }, () => {
+  with_rows(Rows { ..small_ship, menus: "Lunch,9223372036854775807,2027-02-04" }, () => {
     expect run_command(week).stdout.contains(
       "\nLunch lists nothing for days 2 to 4, 9223372036854775805 to 9223372036854775807 of its"
     )
@@ -327,6 +250,7 @@ test "misspelled names are pointed out" with scenarios {
 
 test "an ingredient's name counts even if its day doesn't come up" with scenarios {
   rows = Rows {
+    ..small_ship,
     menus: "Lunch,1,2027-02-01\nDinner,28,2027-01-06",
     ingredients: """
       Lunch,1,Rice,100 g
@@ -368,6 +292,7 @@ test "an ingredient's name counts even if its day doesn't come up" with scenario
 // only in the catalog.
 test "each odd name has one line, spelled and sorted as in the leftovers" with scenarios {
   rows = Rows {
+    ..small_ship,
     ingredients: "Lunch,1,Kale,100 g\nLunch,1,Rice,100 g\nLunch,1,Salt,2 g",
     stock: "Peas,5 kg,none\ncoffee,1 kg,2027-01-15\nCOFFEE,2 kg,none\nSalt,0 kg,none",
     catalog: """
@@ -422,24 +347,9 @@ test "each odd name has one line, spelled and sorted as in the leftovers" with s
 }
 
 test "a name's control characters are dropped in TO CHECK, as in the leftovers" with scenarios {
-  with_rows(Rows { stock: "Oat\u{1b}[2Js,1 kg,none" }, () => {
+  with_rows(Rows { ..small_ship, stock: "Oat\u{1b}[2Js,1 kg,none" }, () => {
     report = run_command(week).stdout
     expect report.contains("\nOat[2Js is in stock.csv") and not report.contains("\u{1b}")
-  })
-}
-
-fn expect_as_modeled(given: Desk) {
-  with_tool(() => {
-    for (name, text) in given.files() { write_file("ship/{name}", text) }
-    result = run_command("ship {given.options()}")
-    lines = desk.lines_of(result.stdout)
-    packs = given.ordered_packs(lines)
-    expect result.stderr == ""
-    expect (result.exit_code, lines) == given.expected(packs)
-
-    // Three people can't eat more than 4 units of 8 dishes on 7 days.
-    model.expect_right_size(given.voyage(), packs, plenty: 672)
-    expect packs == model.best_packs(given.voyage(), plenty: 672)
   })
 }
 
@@ -461,14 +371,14 @@ test "with a rate, the converted costs add up, and nothing else changes" (
 }
 
 test "a voyage can be one day long" with scenarios {
-  with_tool(() => {
+  with_rows(two_menus, () => {
     result = run_command("ship --depart 2027-02-02 --arrive 2027-02-02 --reserve-days 0")
     expect result.exit_code == 0 and result.stdout.contains("crew of 10, over 1 day.")
   })
 }
 
 test "a voyage can be 1,000 days long" with scenarios {
-  with_rows(Rows {}, () => {
+  with_rows(small_ship, () => {
     result = run_command("ship --depart 2027-02-01 --arrive 2029-10-23 --reserve-days 4")
     expect result == CommandResult {
       stdout: """
@@ -497,7 +407,7 @@ test "a longer voyage gives 2, and no order" with scenarios {
     "9027-02-19 --reserve-days 4",
   )
   folder = each("ship", "boat")
-  with_rows(Rows {}, () => {
+  with_rows(small_ship, () => {
     result = run_command("{folder} --depart 2027-02-01 --arrive {dates}")
     expect (result.exit_code, result.stdout) == (2, "")
     expect result.stderr.contains("at most 1,000 days")
@@ -505,7 +415,7 @@ test "a longer voyage gives 2, and no order" with scenarios {
 }
 
 test "a mistake in a file gives 2, and no order" with scenarios {
-  with_tool(() => {
+  with_rows(two_menus, () => {
     expect run_command(week.replace("ship", "boat")) == CommandResult {
       exit_code: 2,
       stderr: "provisions: boat/crew.csv: no such file or folder\n",
@@ -518,15 +428,6 @@ test "a mistake in a file gives 2, and no order" with scenarios {
     }
   })
 }
-
-const priced = Rows {
-  menus: "Daily,1,2027-02-01",
-  ingredients: "Daily,1,Rice,290 g",
-  catalog_headings: "item,supplier,pack,contents,shelf_days,price",
-  catalog: "Rice,Grocer,sack,25 kg,none,40\nRice,Grocer,bag,5 kg,none,10.5",
-}
-
-const ten_days = "ship --depart 2027-02-01 --arrive 2027-02-08 --reserve-days 2"
 
 test "the cheapest mix of packs, with its cost" with scenarios {
   quotes = """
@@ -616,19 +517,12 @@ test "the cheapest mix of packs, with its cost" with scenarios {
   })
 }
 
-const readme: [u8] = embed "../README.md"
 const cheapest_example = embed "../example-cheapest/"
-
-fn is_shown(block: Str) -> Bool {
-  indented = block.lines().map(line => if line.is_empty() { "" } else { "    {line}" })
-  readme.contains("\n\n{indented.join("\n")}\n\n")
-}
 
 test "the examples with several packs run as README.md shows" with scenarios {
   options = each("--cheapest", "--cheapest --currency USD --rate 0.7414")
-  with_tool(() => {
+  with_folder(cheapest_example, () => {
     for (name, contents) in cheapest_example {
-      write_file("ship/{name}", contents)
       if name == "catalog.csv" { expect is_shown(contents.utf8_lossy()) }
     }
 
@@ -640,10 +534,10 @@ test "the examples with several packs run as README.md shows" with scenarios {
 
 test "an item is ordered from two rows at most" with scenarios {
   rows = Rows {
-    ..priced,
+    ..priced_ship,
     ingredients: """
-      Daily,1,Rice,290 g
-      Daily,1,Oats,70 g
+      Lunch,1,Rice,290 g
+      Lunch,1,Oats,70 g
       """,
     catalog: """
       Rice,Grocer,sack,25 kg,none,40
@@ -686,8 +580,8 @@ test "an item is ordered from two rows at most" with scenarios {
 
 test "a dear pack that keeps comes before a substitute" with scenarios {
   rows = Rows {
-    ..priced,
-    ingredients: "Daily,1,Milk,250 ml",
+    ..priced_ship,
+    ingredients: "Lunch,1,Milk,250 ml",
     stock: "Milk,4 l,2027-02-06",
     catalog: """
       Milk,Dairy,crate,6 x 2 l,4,18
@@ -734,10 +628,10 @@ test "a dear pack that keeps comes before a substitute" with scenarios {
 test "ties go to the fewest packs and the first row, and a short day is still named"
     with scenarios {
   rows = Rows {
-    ..priced,
+    ..priced_ship,
     ingredients: """
-      Daily,1,Flour,125 g
-      Daily,1,Eggs,1 each
+      Lunch,1,Flour,125 g
+      Lunch,1,Eggs,1 each
       """,
     catalog: """
       Flour,Mill,bag,5 kg,none,10
@@ -758,7 +652,7 @@ test "ties go to the fewest packs and the first row, and a short day is still na
 
         CANNOT BE SUPPLIED
         Date                  Menu   Item  Servings  Short by  Unit  Why it isn't ordered
-        2027-02-10 (reserve)  Daily  Eggs  20 of 20    20.000  each  past its shelf life
+        2027-02-10 (reserve)  Lunch  Eggs  20 of 20    20.000  each  past its shelf life
 
         ORDER
         Supplier  Item   Packs  Pack            Price   Cost
@@ -783,7 +677,7 @@ test "ties go to the fewest packs and the first row, and a short day is still na
 }
 
 test "with nothing to order, there's no cost" with scenarios {
-  rows = Rows { ..priced, stock: "Rice,60 kg,none" }
+  rows = Rows { ..priced_ship, ingredients: "Lunch,1,Rice,290 g", stock: "Rice,60 kg,none" }
 
   with_rows(rows, () => {
     expect run_command("{ten_days} --cheapest") == CommandResult {
@@ -805,7 +699,7 @@ test "with nothing to order, there's no cost" with scenarios {
 }
 
 test "an item's second row needs --cheapest" with scenarios {
-  with_rows(priced, () => {
+  with_rows(Rows { ..priced_ship, ingredients: "Lunch,1,Rice,290 g" }, () => {
     result = run_command(ten_days)
     expect (result.exit_code, result.stdout) == (2, "") and result.stderr.contains("--cheapest")
     expect run_command("{ten_days} --cheapest").stdout.contains("Grocer    Rice      2  bag, 5 kg")
@@ -815,7 +709,7 @@ test "an item's second row needs --cheapest" with scenarios {
 test "a wrong price or a repeated row gives 2, and no order" with scenarios {
   (rest, line) = each(("10.505", 3), ("10.50\nrice,GROCER,Sack,25 kg,365,38", 4))
   rows = "Rice,Grocer,sack,25 kg,none,40\nRice,Grocer,bag,5 kg,none,{rest}"
-  with_rows(Rows { ..priced, catalog: rows }, () => {
+  with_rows(Rows { ..priced_ship, catalog: rows }, () => {
     result = run_command("{ten_days} --cheapest")
     expect (result.exit_code, result.stdout) == (2, "")
     expect result.stderr.contains("catalog.csv, line {line}")
@@ -831,8 +725,8 @@ test "the meals can use 100,000 of any of several packs, and no more" with scena
   )
 
   rows = Rows {
-    ..priced,
-    ingredients: "Daily,1,Rice,290 g\nDaily,1,Oats,290 g\nDaily,1,Salt,290 g",
+    ..priced_ship,
+    ingredients: "Lunch,1,Rice,290 g\nLunch,1,Oats,290 g\nLunch,1,Salt,290 g",
     stock: each("", "Rice,50 kg,none\nOats,60 kg,none"),
     catalog: """
       Salt,Grocer,grain,0.001 g,none,1
@@ -853,20 +747,10 @@ test "the meals can use 100,000 of any of several packs, and no more" with scena
   })
 }
 
-const five_days = "ship --depart 2027-03-01 --arrive 2027-03-04 --reserve-days 1"
-
-const bag_of_rice = Rows {
-  ..priced,
-  crew: "2027-03-01,10",
-  menus: "Main,1,2027-03-01",
-  ingredients: "Main,1,Rice,100 g",
-  catalog: "Rice,Grocer,bag,5 kg,720,10.50",
-}
-
 test "each cost is shown in the owner's currency too" with scenarios {
   rows = Rows {
-    ..priced,
-    ingredients: "Daily,1,Rice,290 g\nDaily,1,Milk,250 ml",
+    ..priced_ship,
+    ingredients: "Lunch,1,Rice,290 g\nLunch,1,Milk,250 ml",
     catalog: """
       Rice,Grocer,sack,25 kg,720,40
       Rice,Grocer,bag,5 kg,720,10.50
@@ -906,11 +790,11 @@ test "each cost is shown in the owner's currency too" with scenarios {
 }
 
 test "half a cent goes up, and the code is printed in capitals" with scenarios {
-  with_rows(bag_of_rice, () => {
+  with_rows(Rows { ..priced_ship, ingredients: "Lunch,1,Rice,50 g" }, () => {
     expect run_command("{five_days} --cheapest --currency usd --rate 0.75") == CommandResult {
       stdout: """
         Departs 2027-03-01, due 2027-03-04, with 1 reserve day.
-        Meals for a crew of 10, over 5 days.
+        Meals for a crew of 20, over 5 days.
         Every day's menus are supplied.
 
         ORDER
@@ -933,8 +817,8 @@ test "half a cent goes up, and the code is printed in capitals" with scenarios {
 
 test "a short day still gives 1, and any currency has two decimals" with scenarios {
   rows = Rows {
-    ..bag_of_rice,
-    ingredients: "Main,1,Rice,600 g\nMain,1,Lettuce,100 g",
+    ..priced_ship,
+    ingredients: "Lunch,1,Rice,300 g\nLunch,1,Lettuce,50 g",
     catalog: "Rice,Grocer,sack,25 kg,720,42\nLettuce,Market,crate,2 kg,3,8.60",
   }
 
@@ -943,13 +827,13 @@ test "a short day still gives 1, and any currency has two decimals" with scenari
       exit_code: 1,
       stdout: """
         Departs 2027-03-01, due 2027-03-04, with 1 reserve day.
-        Meals for a crew of 10, over 5 days.
+        Meals for a crew of 20, over 5 days.
         2 days cannot be supplied.
 
         CANNOT BE SUPPLIED
-        Date                  Menu  Item     Servings  Short by  Unit  Why it isn't ordered
-        2027-03-04            Main  Lettuce  10 of 10     1.000  kg    past its shelf life
-        2027-03-05 (reserve)  Main  Lettuce  10 of 10     1.000  kg    past its shelf life
+        Date                  Menu   Item     Servings  Short by  Unit  Why it isn't ordered
+        2027-03-04            Lunch  Lettuce  20 of 20     1.000  kg    past its shelf life
+        2027-03-05 (reserve)  Lunch  Lettuce  20 of 20     1.000  kg    past its shelf life
 
         ORDER
         Supplier  Item     Packs  Pack         Price   Cost  Cost in IDR
@@ -973,30 +857,33 @@ test "a short day still gives 1, and any currency has two decimals" with scenari
 }
 
 test "with nothing to order, there's nothing to convert" with scenarios {
-  with_rows(Rows { ..bag_of_rice, stock: "Rice,8 kg,none" }, () => {
-    expect run_command("{five_days} --cheapest --currency EUR --rate 0.68") == CommandResult {
-      stdout: """
-        Departs 2027-03-01, due 2027-03-04, with 1 reserve day.
-        Meals for a crew of 10, over 5 days.
-        Every day's menus are supplied.
+  with_rows(
+    Rows { ..priced_ship, ingredients: "Lunch,1,Rice,50 g", stock: "Rice,8 kg,none" },
+    () => {
+      expect run_command("{five_days} --cheapest --currency EUR --rate 0.68") == CommandResult {
+        stdout: """
+          Departs 2027-03-01, due 2027-03-04, with 1 reserve day.
+          Meals for a crew of 20, over 5 days.
+          Every day's menus are supplied.
 
-        ORDER
-        Nothing to order.
+          ORDER
+          Nothing to order.
 
-        LEFTOVERS after 2027-03-05 (stock + bought = used + spoiled + left)
-        Item  Unit  Stock  Bought   Used  Spoiled   Left  Left if on time
-        Rice  kg    8.000   0.000  5.000    0.000  3.000            4.000
+          LEFTOVERS after 2027-03-05 (stock + bought = used + spoiled + left)
+          Item  Unit  Stock  Bought   Used  Spoiled   Left  Left if on time
+          Rice  kg    8.000   0.000  5.000    0.000  3.000            4.000
 
-        """,
-    }
-  })
+          """,
+      }
+    },
+  )
 }
 
 // Converting the sums would give 15.75 and 23.63. A supplier may be called Total.
 test "the converted costs add up, by supplier and in total" with scenarios {
   rows = Rows {
-    ..bag_of_rice,
-    ingredients: "Main,1,Rice,100 g\nMain,1,Oats,100 g\nMain,1,Salt,100 g",
+    ..priced_ship,
+    ingredients: "Lunch,1,Rice,50 g\nLunch,1,Oats,50 g\nLunch,1,Salt,50 g",
     catalog: """
       Rice,Grocer,bag,5 kg,720,10.50
       Oats,Grocer,bag,5 kg,720,10.50
@@ -1039,7 +926,7 @@ test "a wrong or missing currency option gives 2, and is named" with scenarios {
     ("--cheapest --currency= --rate 0.75", "--currency: must be three letters"),
   )
 
-  with_rows(bag_of_rice, () => {
+  with_rows(priced_ship, () => {
     result = run_command("{five_days} {options}")
     expect (result.exit_code, result.stdout) == (2, "")
     expect result.stderr.contains(message)
@@ -1054,7 +941,7 @@ test "a wrong option gives 2, and no order" with scenarios {
     ("--arrive 2027-02-05", "--reserve-days"),
   )
 
-  with_tool(() => {
+  with_rows(two_menus, () => {
     result = run_command("ship --depart 2027-02-01 {dates}")
     expect (result.exit_code, result.stdout) == (2, "")
     expect result.stderr.contains(message)
@@ -1062,7 +949,7 @@ test "a wrong option gives 2, and no order" with scenarios {
 }
 
 test "the reserve can't run past the year 9999" with scenarios {
-  with_tool(() => {
+  with_rows(two_menus, () => {
     result = run_command("ship --depart 9999-12-30 --arrive 9999-12-31 --reserve-days 1")
     expect (result.exit_code, result.stdout) == (2, "")
     expect result.stderr.contains("runs past the year 9999")
@@ -1070,29 +957,10 @@ test "the reserve can't run past the year 9999" with scenarios {
 }
 
 test "a reader that goes away ends the tool with 141" with scenarios {
-  with_tool(() => {
+  with_rows(two_menus, () => {
     process = start_command(week)
     process.close_output()
     expect process.wait_for_exit(1m) == 141
-  })
-}
-
-const rice_and_beef = Rows {
-  catalog_headings: "item,supplier,pack,contents,shelf_days,price",
-  catalog: "Rice,Grocer,bag,5 kg,none,10.50\nBeef,Cold,box,10 kg,none,80",
-}
-
-fn refusal(place: Str, message: Str) -> CommandResult {
-  CommandResult { exit_code: 2, stderr: "provisions: {place}: {message}\n" }
-}
-
-fn expect_open_quote(file: Str, line: Int, text: Str) {
-  with_rows(rice_and_beef, () => {
-    write_file("ship/{file}", text)
-    expect run_command(ten_days) == refusal(
-      "{file}, line {line}",
-      "a quote isn't closed on this line. Close or remove it, or put the cell on one line",
-    )
   })
 }
 
@@ -1135,7 +1003,7 @@ test "a real note of several lines is refused too" with scenarios {
 
 test "a control character doesn't make a second item" with scenarios {
   rows = Rows {
-    ..rice_and_beef,
+    ..priced_ship,
     stock: "\u{7f}Ri\u{9d}ce,1 kg,none",
     catalog: "Rice,Grocer,bag,5 kg,3,10.50\nRice\u{1d},Grocer,sack,25 kg,none,40",
   }
@@ -1165,15 +1033,6 @@ test "a control character doesn't make a second item" with scenarios {
   })
 }
 
-fn expect_ditto(rows: Str, line: Int, column: Str) {
-  with_rows(Rows { ..rice_and_beef, catalog: rows }, () => {
-    expect run_command("{ten_days} --cheapest") == refusal(
-      "catalog.csv, line {line}",
-      "{column}: can't be a ditto mark, so write the cell out",
-    )
-  })
-}
-
 test "a ditto mark isn't taken for a supplier" with scenarios {
   rows = [
     "Oil,Grocer,can,5 l,none,10",
@@ -1199,7 +1058,7 @@ test "a ditto mark is ignored in a column that isn't read, and an inch mark is k
   ]
 
   with_rows(
-    Rows { ..rice_and_beef, catalog: `Rice,"Tan, Lim & Co","12"" tray",5 kg,none,""""` },
+    Rows { ..priced_ship, catalog: `Rice,"Tan, Lim & Co","12"" tray",5 kg,none,""""` },
     () => {
       write_file("ship/stock.csv", lots.join("\n"))
       expect run_command(ten_days) == CommandResult {
