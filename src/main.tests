@@ -399,6 +399,8 @@ test "a voyage can be 1,000 days long" with scenarios {
   })
 }
 
+const too_long = "a voyage is at most 1,000 days, from --depart through the last reserve day"
+
 // There's no such folder as boat, so the length is refused before any file is read.
 test "a longer voyage gives 2, and no order" with scenarios {
   dates = each(
@@ -408,24 +410,21 @@ test "a longer voyage gives 2, and no order" with scenarios {
   )
   folder = each("ship", "boat")
   with_rows(small_ship, () => {
-    result = run_command("{folder} --depart 2027-02-01 --arrive {dates}")
-    expect (result.exit_code, result.stdout) == (2, "")
-    expect result.stderr.contains("at most 1,000 days")
+    expect run_command("{folder} --depart 2027-02-01 --arrive {dates}")
+      == refusal("{too_long} (see --help)")
+  })
+}
+
+test "a missing file gives 2, and no order" with scenarios {
+  with_rows(two_menus, () => {
+    expect run_command(week.replace("ship", "boat"))
+      == refusal("boat/crew.csv: no such file or folder")
   })
 }
 
 test "a mistake in a file gives 2, and no order" with scenarios {
-  with_rows(two_menus, () => {
-    expect run_command(week.replace("ship", "boat")) == CommandResult {
-      exit_code: 2,
-      stderr: "provisions: boat/crew.csv: no such file or folder\n",
-    }
-
-    write_file("ship/crew.csv", "date,crew\n2027-02-01,-4\n")
-    expect run_command(week) == CommandResult {
-      exit_code: 2,
-      stderr: "provisions: crew.csv, line 2: crew: must be 0 to 100000\n",
-    }
+  with_rows(Rows { ..two_menus, crew: "2027-02-01,-4" }, () => {
+    expect run_command(week) == refusal("crew.csv, line 2: crew: must be 0 to 100000")
   })
 }
 
@@ -700,19 +699,26 @@ test "with nothing to order, there's no cost" with scenarios {
 
 test "an item's second row needs --cheapest" with scenarios {
   with_rows(Rows { ..priced_ship, ingredients: "Lunch,1,Rice,290 g" }, () => {
-    result = run_command(ten_days)
-    expect (result.exit_code, result.stdout) == (2, "") and result.stderr.contains("--cheapest")
+    expect run_command(ten_days) == refusal(
+      "catalog.csv, line 3: Rice is listed twice, so keep only the pack to order, or use --cheapest"
+    )
+
     expect run_command("{ten_days} --cheapest").stdout.contains("Grocer    Rice      2  bag, 5 kg")
   })
 }
 
 test "a wrong price or a repeated row gives 2, and no order" with scenarios {
-  (rest, line) = each(("10.505", 3), ("10.50\nrice,GROCER,Sack,25 kg,365,38", 4))
+  (rest, message) = each(
+    ("10.505", "line 3: price: must be a number from 0.01 to 1000000, with at most two decimals"),
+    (
+      "10.50\nrice,GROCER,Sack,25 kg,365,38",
+      "line 4: rice is listed twice with this supplier, pack and contents",
+    ),
+  )
+
   rows = "Rice,Grocer,sack,25 kg,none,40\nRice,Grocer,bag,5 kg,none,{rest}"
   with_rows(Rows { ..priced_ship, catalog: rows }, () => {
-    result = run_command("{ten_days} --cheapest")
-    expect (result.exit_code, result.stdout) == (2, "")
-    expect result.stderr.contains("catalog.csv, line {line}")
+    expect run_command("{ten_days} --cheapest") == refusal("catalog.csv, {message}")
   })
 }
 
@@ -742,7 +748,7 @@ test "the meals can use 100,000 of any of several packs, and no more" with scena
     if error.is_empty() {
       expect result.exit_code == 0 and result.stdout.contains("58000000.00")
     } else {
-      expect result == CommandResult { exit_code: 2, stderr: "provisions: catalog.csv, {error}\n" }
+      expect result == refusal("catalog.csv, {error}")
     }
   })
 }
@@ -910,49 +916,46 @@ test "the converted costs add up, by supplier and in total" with scenarios {
 }
 
 test "a wrong or missing currency option gives 2, and is named" with scenarios {
+  bad_rate = "--rate must be a plain number from 0.000001 to 100000, with at most six decimals"
+  bad_code = "--currency: must be three letters from A to Z, such as USD"
   (options, message) = each(
     ("--currency USD --rate 0.75", "--currency and --rate need --cheapest"),
     ("--currency USD", "--currency and --rate need --cheapest"),
     ("--rate 0.75", "--currency and --rate need --cheapest"),
     ("--cheapest --currency USD", "--currency needs --rate"),
     ("--cheapest --rate 0.75", "--rate needs --currency"),
-    ("--cheapest --currency USD --rate 0", "--rate must be a plain number"),
-    ("--cheapest --currency USD --rate -1", "--rate must be a plain number"),
-    ("--cheapest --currency USD --rate=", "--rate must be a plain number"),
-    ("--cheapest --currency US$ --rate 0.75", "--currency: must be three letters"),
-    ("--cheapest --currency US --rate 0.75", "--currency: must be three letters"),
-    ("--cheapest --currency USDT --rate 0.75", "--currency: must be three letters"),
-    ("--cheapest --currency Ré --rate 0.75", "--currency: must be three letters"),
-    ("--cheapest --currency= --rate 0.75", "--currency: must be three letters"),
+    ("--cheapest --currency USD --rate 0", bad_rate),
+    ("--cheapest --currency USD --rate -1", bad_rate),
+    ("--cheapest --currency USD --rate=", bad_rate),
+    ("--cheapest --currency US$ --rate 0.75", bad_code),
+    ("--cheapest --currency US --rate 0.75", bad_code),
+    ("--cheapest --currency USDT --rate 0.75", bad_code),
+    ("--cheapest --currency Ré --rate 0.75", bad_code),
+    ("--cheapest --currency= --rate 0.75", bad_code),
   )
 
   with_rows(priced_ship, () => {
-    result = run_command("{five_days} {options}")
-    expect (result.exit_code, result.stdout) == (2, "")
-    expect result.stderr.contains(message)
+    expect run_command("{five_days} {options}") == refusal("{message} (see --help)")
   })
 }
 
 test "a wrong option gives 2, and no order" with scenarios {
   (dates, message) = each(
     ("--arrive 2027-01-31 --reserve-days 2", "--arrive is before --depart"),
-    ("--arrive 2027-02-05 --reserve-days -1", "can't be negative"),
-    ("--arrive 2027-02-05 --reserve-days 9223372036854775807", "at most 1,000 days"),
-    ("--arrive 2027-02-05", "--reserve-days"),
+    ("--arrive 2027-02-05 --reserve-days -1", "--reserve-days: can't be negative"),
+    ("--arrive 2027-02-05 --reserve-days 9223372036854775807", too_long),
+    ("--arrive 2027-02-05", "--reserve-days is needed"),
   )
 
   with_rows(two_menus, () => {
-    result = run_command("ship --depart 2027-02-01 {dates}")
-    expect (result.exit_code, result.stdout) == (2, "")
-    expect result.stderr.contains(message)
+    expect run_command("ship --depart 2027-02-01 {dates}") == refusal("{message} (see --help)")
   })
 }
 
 test "the reserve can't run past the year 9999" with scenarios {
   with_rows(two_menus, () => {
-    result = run_command("ship --depart 9999-12-30 --arrive 9999-12-31 --reserve-days 1")
-    expect (result.exit_code, result.stdout) == (2, "")
-    expect result.stderr.contains("runs past the year 9999")
+    expect run_command("ship --depart 9999-12-30 --arrive 9999-12-31 --reserve-days 1")
+      == refusal("--reserve-days runs past the year 9999 (see --help)")
   })
 }
 

@@ -75,26 +75,25 @@ pub fn with_example(slips: [(Str, Str)], scene: fn()) {
   })
 }
 
-pub fn refusal(place: Str, message: Str) -> CommandResult {
-  CommandResult { exit_code: 2, stderr: "provisions: {place}: {message}\n" }
+// Exit code 2, this message, and no order.
+pub fn refusal(message: Str) -> CommandResult {
+  CommandResult { exit_code: 2, stderr: "provisions: {message}\n" }
 }
 
 pub fn expect_open_quote(file: Str, line: Int, text: Str) {
   with_rows(small_ship, () => {
     write_file("ship/{file}", text)
     expect run_command(ten_days) == refusal(
-      "{file}, line {line}",
-      "a quote isn't closed on this line. Close or remove it, or put the cell on one line",
+      "{file}, line {line}: a quote isn't closed on this line. "
+        + "Close or remove it, or put the cell on one line"
     )
   })
 }
 
 pub fn expect_ditto(rows: Str, line: Int, column: Str) {
   with_rows(Rows { ..priced_ship, catalog: rows }, () => {
-    expect run_command("{ten_days} --cheapest") == refusal(
-      "catalog.csv, line {line}",
-      "{column}: can't be a ditto mark, so write the cell out",
-    )
+    expect run_command("{ten_days} --cheapest")
+      == refusal("catalog.csv, line {line}: {column}: can't be a ditto mark, so write the cell out")
   })
 }
 
