@@ -1,8 +1,7 @@
-// These tests run the real main on a simulated machine.
+// These tests run the real main on a simulated machine, for a plain order. Each other subject has
+// a file in command/, and so have the helpers.
 import server/scenarios { CommandResult, run_command, start_command }
-import ./command/helpers {
-  expect_as_modeled, is_shown, small_ship, ten_days, two_menus, week, with_folder, with_rows,
-}
+import ./command/helpers { expect_as_modeled, small_ship, two_menus, week, with_rows }
 import ./desk { Desk }
 import ./files { Rows }
 
@@ -111,21 +110,6 @@ test "a voyage can be 1,000 days long" with scenarios {
 
         """,
     }
-  })
-}
-
-const cheapest_example = embed "../example-cheapest/"
-
-test "the examples with several packs run as README.md shows" with scenarios {
-  options = each("--cheapest", "--cheapest --currency USD --rate 0.7414")
-  with_folder(cheapest_example, () => {
-    for (name, contents) in cheapest_example {
-      if name == "catalog.csv" { expect is_shown(contents.utf8_lossy()) }
-    }
-
-    result = run_command("{ten_days} {options}")
-    expect is_shown("tmp/main {ten_days.replace("ship", "example-cheapest")} {options}")
-    expect result.exit_code == 0 and is_shown(result.stdout)
   })
 }
 

@@ -4,48 +4,6 @@ import ../desk { Desk }
 import ../files { Rows }
 import ./helpers { expect_as_modeled, five_days, priced_ship, ten_days, with_rows }
 
-test "each cost is shown in the owner's currency too" with scenarios {
-  rows = Rows {
-    ..priced_ship,
-    ingredients: "Lunch,1,Rice,290 g\nLunch,1,Milk,250 ml",
-    catalog: """
-      Rice,Grocer,sack,25 kg,720,40
-      Rice,Grocer,bag,5 kg,720,10.50
-      Milk,Dairy,crate,6 x 2 l,5,18
-      Milk,Grocer,UHT case,12 x 1 l,180,31.20
-      """,
-  }
-
-  with_rows(rows, () => {
-    expect run_command("{ten_days} --cheapest --currency USD --rate 0.7414") == CommandResult {
-      stdout: """
-        Departs 2027-02-01, due 2027-02-08, with 2 reserve days.
-        Meals for a crew of 20, over 10 days.
-        Every day's menus are supplied.
-
-        ORDER
-        Supplier  Item  Packs  Pack                Price   Cost  Cost in USD
-        Dairy     Milk      2  crate, 6 x 2 l      18.00  36.00        26.69
-        Grocer    Milk      3  UHT case, 12 x 1 l  31.20  93.60        69.40
-        Grocer    Rice      2  sack, 25 kg         40.00  80.00        59.31
-        Grocer    Rice      2  bag, 5 kg           10.50  21.00        15.57
-
-        COST
-        Supplier    Cost  Cost in USD
-        Dairy      36.00        26.69
-        Grocer    194.60       144.28
-        Total     230.60       170.97
-
-        LEFTOVERS after 2027-02-10 (stock + bought = used + spoiled + left)
-        Item  Unit  Stock  Bought    Used  Spoiled    Left  Left if on time
-        Milk  l     0.000  60.000  50.000    0.000  10.000           20.000
-        Rice  kg    0.000  60.000  58.000    0.000   2.000           13.600
-
-        """,
-    }
-  })
-}
-
 test "half a cent goes up, and the code is printed in capitals" with scenarios {
   with_rows(Rows { ..priced_ship, ingredients: "Lunch,1,Rice,50 g" }, () => {
     expect run_command("{five_days} --cheapest --currency usd --rate 0.75") == CommandResult {

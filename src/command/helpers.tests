@@ -45,6 +45,7 @@ pub const ten_days = "ship --depart 2027-02-01 --arrive 2027-02-08 --reserve-day
 pub const example_voyage = "ship --depart 2027-02-01 --arrive 2027-02-19 --reserve-days 4"
 
 const example = embed "../../example/"
+pub const cheapest_example = embed "../../example-cheapest/"
 const readme: [u8] = embed "../../README.md"
 
 // Runs the scene with these files, by their names, in the folder ship.
@@ -111,7 +112,9 @@ pub fn expect_as_modeled(given: Desk) {
   })
 }
 
-pub fn is_shown(block: Str) -> Bool {
-  indented = block.lines().map(line => if line.is_empty() { "" } else { "    {line}" })
-  readme.contains("\n\n{indented.join("\n")}\n\n")
+// README.md has this as the whole of one of its indented blocks.
+pub fn is_shown(text: Str) -> Bool {
+  lines = readme.utf8_lossy().lines().map(line => Text(line))
+  blocks = lines.split_where(line => not line.is_empty() and not line.starts_with("    "))
+  blocks.any(block => block.map(line => line.trim_prefix("    ")).join("\n").trim() == text.trim())
 }
