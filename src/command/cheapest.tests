@@ -1,9 +1,9 @@
 // With --cheapest, each item gets its cheapest mix of packs, and the report has the costs.
 import server/scenarios { CommandResult, run_command, write_file }
 import ../desk { Desk }
-import ../files { Rows }
+import ../files { Rows, headings }
 import ./helpers {
-  example_voyage, expect_as_modeled, priced_ship, ten_days, with_example, with_rows,
+  example_voyage, expect_as_modeled, priced_ship, small_ship, ten_days, with_example, with_rows,
 }
 
 test "the cheapest mix of packs, with its cost" with scenarios {
@@ -88,6 +88,75 @@ test "the cheapest mix of packs, with its cost" with scenarios {
         Rice             kg     18.000   80.000   95.400    0.000   2.600           18.350
         Sardines         cans   14.000   96.000   87.000    0.000  23.000           44.000
         Tomatoes         kg      0.000   15.000   14.100    0.900   0.000            0.000
+
+        """,
+    }
+  })
+}
+
+test "a row far down the catalog has its own price, even from the first column" with scenarios {
+  rows = Rows {
+    ..small_ship,
+    ingredients: "Lunch,1,Rice,290 g\nLunch,1,Beef,170 g",
+    catalog_headings: "price,{headings(:catalog)}",
+    catalog: """
+      12,Rice,Grocer,bag,5 kg,none
+      2.00,Salt,Grocer,bag,1 kg,365
+      3.35,Sugar,Grocer,bag,1 kg,365
+      4.70,Flour,Grocer,bag,1 kg,365
+      5.05,Oats,Grocer,bag,1 kg,365
+      6.40,Barley,Grocer,bag,1 kg,365
+      7.75,Lentils,Grocer,bag,1 kg,365
+      8.10,Noodles,Grocer,bag,1 kg,365
+      ,,,,,
+      9.45,Pasta,Grocer,bag,1 kg,365
+      10.80,Tea,Grocer,bag,1 kg,365
+      11.15,Coffee,Grocer,bag,1 kg,365
+      12.50,Cocoa,Grocer,bag,1 kg,365
+      13.85,Pepper,Grocer,bag,1 kg,365
+      14.20,Jam,Grocer,bag,1 kg,365
+      15.55,Honey,Grocer,bag,1 kg,365
+      16.90,Raisins,Grocer,bag,1 kg,365
+      17.25,Prunes,Grocer,bag,1 kg,365
+      ,,,,,
+      18.60,Almonds,Grocer,bag,1 kg,365
+      19.95,Peanuts,Grocer,bag,1 kg,365
+      20.30,Semolina,Grocer,bag,1 kg,365
+      21.65,Cornflour,Grocer,bag,1 kg,365
+      22.00,Yeast,Grocer,bag,1 kg,365
+      23.35,Mustard,Grocer,bag,1 kg,365
+
+      40,Rice,Mill,sack,25 kg,none
+      10.50,Rice,Mill,bag,5 kg,none
+      172.50,Beef,Cold,carton,15 kg,180
+      29.80,Beef,Cold,bag,2 kg,180
+      """,
+  }
+
+  with_rows(rows, () => {
+    expect run_command("{ten_days} --cheapest") == CommandResult {
+      stdout: """
+        Departs 2027-02-01, due 2027-02-08, with 2 reserve days.
+        Meals for a crew of 20, over 10 days.
+        Every day's menus are supplied.
+
+        ORDER
+        Supplier  Item  Packs  Pack            Price    Cost
+        Cold      Beef      2  carton, 15 kg  172.50  345.00
+        Cold      Beef      2  bag, 2 kg       29.80   59.60
+        Mill      Rice      2  sack, 25 kg     40.00   80.00
+        Mill      Rice      2  bag, 5 kg       10.50   21.00
+
+        COST
+        Supplier    Cost
+        Cold      404.60
+        Mill      101.00
+        Total     505.60
+
+        LEFTOVERS after 2027-02-10 (stock + bought = used + spoiled + left)
+        Item  Unit  Stock  Bought    Used  Spoiled   Left  Left if on time
+        Beef  kg    0.000  34.000  34.000    0.000  0.000            6.800
+        Rice  kg    0.000  60.000  58.000    0.000  2.000           13.600
 
         """,
     }

@@ -98,29 +98,41 @@ test "with nothing to order, there's nothing to convert" with scenarios {
 test "the converted costs add up, by supplier and in total" with scenarios {
   rows = Rows {
     ..priced_ship,
-    ingredients: "Lunch,1,Rice,50 g\nLunch,1,Oats,50 g\nLunch,1,Salt,50 g",
+    ingredients: "Lunch,1,Rice,25 g\nLunch,1,Oats,25 g\nLunch,1,Oil,25 ml",
     catalog: """
       Rice,Grocer,bag,5 kg,720,10.50
-      Oats,Grocer,bag,5 kg,720,10.50
-      Salt,Total,bag,5 kg,720,10.50
+      Oats,grocer,bag,5 kg,720,10.50
+      Oil,Total,can,5 l,720,10.50
       """,
   }
 
   with_rows(rows, () => {
-    expect run_command("{five_days} --cheapest --currency USD --rate 0.75").stdout.contains("""
-      ORDER
-      Supplier  Item  Packs  Pack       Price   Cost  Cost in USD
-      Grocer    Oats      1  bag, 5 kg  10.50  10.50         7.88
-      Grocer    Rice      1  bag, 5 kg  10.50  10.50         7.88
-      Total     Salt      1  bag, 5 kg  10.50  10.50         7.88
+    expect run_command("{ten_days} --cheapest --currency USD --rate 0.75") == CommandResult {
+      stdout: """
+        Departs 2027-02-01, due 2027-02-08, with 2 reserve days.
+        Meals for a crew of 20, over 10 days.
+        Every day's menus are supplied.
 
-      COST
-      Supplier   Cost  Cost in USD
-      Grocer    21.00        15.76
-      Total     10.50         7.88
-      Total     31.50        23.64
+        ORDER
+        Supplier  Item  Packs  Pack       Price   Cost  Cost in USD
+        Grocer    Oats      1  bag, 5 kg  10.50  10.50         7.88
+        Grocer    Rice      1  bag, 5 kg  10.50  10.50         7.88
+        Total     Oil       1  can, 5 l   10.50  10.50         7.88
 
-      """)
+        COST
+        Supplier   Cost  Cost in USD
+        Grocer    21.00        15.76
+        Total     10.50         7.88
+        Total     31.50        23.64
+
+        LEFTOVERS after 2027-02-10 (stock + bought = used + spoiled + left)
+        Item  Unit  Stock  Bought   Used  Spoiled   Left  Left if on time
+        Oats  kg    0.000   5.000  5.000    0.000  0.000            1.000
+        Oil   l     0.000   5.000  5.000    0.000  0.000            1.000
+        Rice  kg    0.000   5.000  5.000    0.000  0.000            1.000
+
+        """,
+    }
   })
 }
 

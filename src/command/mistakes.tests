@@ -1,6 +1,6 @@
 // A mistake in the options or the files gives exit code 2, its message, and no order.
 import server/scenarios { run_command }
-import ../files { Rows }
+import ../files { Rows, headings }
 import ./helpers {
   expect_ditto, expect_open_quote, five_days, priced_ship, refusal, small_ship, ten_days, two_menus,
   week, with_rows,
@@ -79,6 +79,27 @@ test "a mistake in a file gives 2, and no order" with scenarios {
   })
 }
 
+test "an item in two measures is named with both of its lines" with scenarios {
+  rows = Rows {
+    ..priced_ship,
+    stock: "Peas,9 cans,none",
+    catalog: "Rice,Grocer,bag,5 kg,none,10.50\nPeas,Grocer,case,24 x 400 g,700,30",
+  }
+
+  with_rows(rows, () => {
+    expect run_command(ten_days) == refusal(
+      "stock.csv, line 2: Peas is given by the can here, but by weight in catalog.csv, line 3"
+    )
+  })
+}
+
+test "--cheapest needs a price column, and names the headings' line" with scenarios {
+  with_rows(Rows { ..small_ship, catalog_headings: "\n{headings(:catalog)}" }, () => {
+    expect run_command("{ten_days} --cheapest")
+      == refusal("catalog.csv, line 2: there's no price column")
+  })
+}
+
 test "an item's second row needs --cheapest" with scenarios {
   with_rows(Rows { ..priced_ship, ingredients: "Lunch,1,Rice,290 g" }, () => {
     expect run_command(ten_days) == refusal(
@@ -132,6 +153,20 @@ test "the meals can use 100,000 of any of several packs, and no more" with scena
     } else {
       expect result == refusal("catalog.csv, {error}")
     }
+  })
+}
+
+test "the pack that's too small is named by its own line, past an empty one" with scenarios {
+  catalog = """
+    Rice,Grocer,sack,25 kg,none,40
+    Rice,Grocer,spoon,0.2 g,none,0.01
+
+    Rice,Grocer,pinch,0.1 g,none,0.01
+    """
+
+  with_rows(Rows { ..priced_ship, catalog }, () => {
+    expect run_command("{ten_days} --cheapest")
+      == refusal("catalog.csv, line 5: the meals use more than 100,000 of this pack of Rice")
   })
 }
 
