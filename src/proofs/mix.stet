@@ -76,7 +76,6 @@ proof fn totals_of_two(
     early,
     late,
   )
-  sum_of_two(mix.map(packs => if packs > 0 { 1 } else { 0 }), early, late)
 }
 
 proof fn bought_of_two(
@@ -261,6 +260,8 @@ proof fn lighter_is_no_worse(
 
   // The weights differ by a number whose digits are these three, so the first that isn't 0 decides.
   higher_digit_decides(dearer * scale + more, behind, scale)
+
+  // Within the higher two, the cost comes before the packs.
   higher_digit_decides(dearer, more, scale)
   if dearer == 0 and more == 0 {
     prove mix == other or packs_of(mix, min(early, late)) > packs_of(other, min(early, late))
@@ -312,7 +313,6 @@ proof fn counts_give_best(
       other_weight: weight_of(offers, late, early, scale),
     }
 
-    mul_nonnegative(count, early_size)
     if counts.find_where(tried => matches(tried, trial, early_size, late_size, rest)) is some(at) {
       is_fewest(rest - counts[at] * early_size, late_size, fewest(rest, late_size))
       others = least + fewest(rest - counts[at] * early_size, late_size)
@@ -395,6 +395,7 @@ proof fn takes_least(step: Step, trial: Trial) {
   claim reduced(trial, step).count >= 0
   claim reduced(trial, step).count * step.other_size + trial.count * step.remainder >= step.rest
 
+  // Each first pack is as good as so many others and a remainder.
   prove trial.count * step.size
     == step.times * trial.count * step.other_size + trial.count * step.remainder
 }
